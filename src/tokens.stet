@@ -1,0 +1,119 @@
+// Splits the text of a design into statements, and reads a statement one token at a time.
+import scan
+
+// Something wrong in a design, with the line to look at.
+pub data Mistake { line: Int, message: Text }
+
+pub type Count = Int where it >= 1
+
+// A quoted word is never taken for a keyword or a symbol.
+type TokenKind = word | quoted | symbol
+data Token { kind: TokenKind, text: Text, line: Int }
+
+type Tokens = List<Token> where it.size > 0
+
+pub type Statement { tokens: Tokens, used: Size = 0 }
+
+const symbols = ascii_set(":,=*")
+
+// A statement takes one line, and goes on to the next if that ends with a comma or a colon.
+pub fn statements(text: Str) -> List<Statement> {
+  var found = List<Statement>(), pending = List<Token>()
+  for index, line in text.trim_prefix("\u{feff}").lines() {
+    pending.append(split_line(line, index + 1))
+    if pending.last() is some(last) and not (last.is_mark(",") or last.is_mark(":")) {
+      found.push(Statement { tokens: replace(edit pending, []) })
+    }
+  }
+
+  if not pending.is_empty() { found.push(Statement { tokens: pending }) }
+  found
+}
+
+fn split_line(text: Str, line: Int) -> List<Token> {
+  if text.chars.any(c => c < ' ' and c != '\t') {
+    fail Mistake { line, message: "this line has a control character in it" }
+  }
+
+  var scanner = scan.new(text), tokens = List<Token>()
+  loop {
+    _ = scanner.eat_chars_while(c => is_space(c))
+    first = scanner.peek_byte() else return tokens
+    if scanner.eat("#") {
+      // Guessing whether #ff0000 is a comment could drop a level without a word.
+      if tokens.is_empty() or is_space(scanner.peek() else ' ') { return tokens }
+      fail Mistake { line, message: "put a space after # for a comment, or quote the level" }
+    } else if scanner.eat("\"") {
+      tokens.push(Token { kind: :quoted, text: rest_of_quoted(edit scanner, line), line })
+    } else if symbols.has(first) {
+      _ = scanner.next()
+      tokens.push(Token { kind: :symbol, text: "{Char(first)}", line })
+    } else {
+      word = scanner.eat_chars_while(c => not is_space(c) and c is not ':' | ',' | '=' | '*' | '"')
+      tokens.push(Token { kind: :word, text: word, line })
+    }
+  }
+}
+
+// Text that's pasted from a word processor often has no-break spaces.
+fn is_space(c: Char) -> Bool { c.is_space() or c == '\u{a0}' }
+
+// Reads up to the closing quote. Two quotes in a row stand for one.
+fn rest_of_quoted(edit scanner: scan.Scanner, line: Int) -> Text {
+  var text = ""
+  loop {
+    text.add(scanner.eat_until('"'))
+    if not scanner.eat("\"") { fail Mistake { line, message: "a quote isn't closed" } }
+    if not scanner.eat("\"") { return text }
+    text.push('"')
+  }
+}
+
+fn Token.is_mark(self, mark: Str) -> Bool { @kind is not :quoted and @text == mark }
+
+// The line of the token that was read last, or of the first if none has been.
+pub fn Statement.line(self) -> Int { @tokens[max(@used - 1, 0)].line }
+
+pub fn Statement.mistake(self, message: Str) -> Mistake { Mistake { line: @line(), message } }
+
+// Says that the next token isn't the one that was wanted.
+pub fn Statement.unexpected(self, wanted: Str) -> Mistake {
+  next = @tokens.get(@used) else return @mistake("expected {wanted} at the end of the line")
+  Mistake { line: next.line, message: "expected {wanted}, but found '{next.text}'" }
+}
+
+// Reads these keywords or symbols if they all come next, and otherwise reads nothing.
+pub fn Statement.accept(edit self, phrase: Str) -> Bool {
+  var at = @used
+  for mark in phrase.words() {
+    if not (@tokens.get(at) is some(token) and token.is_mark(mark)) { return false }
+    at += 1
+  }
+
+  @used = at
+  true
+}
+
+pub fn Statement.need(edit self, phrase: Str) {
+  if not @accept(phrase) { fail @unexpected("'{phrase}'") }
+}
+
+pub fn Statement.name(edit self, wanted: Str) -> Text {
+  token = @tokens.get(@used) else fail @unexpected(wanted)
+  if token.kind is :symbol or token.text.is_blank() { fail @unexpected(wanted) }
+  @used += 1
+  token.text
+}
+
+pub fn Statement.count(edit self) -> Count {
+  text = @name("a number")
+  if text.to_int() is some(number) and number >= 1 { return number }
+  is_huge = text.to_int() is none and text.bytes.all(byte => byte.is_digit())
+  fail @mistake(
+    if is_huge { "{text} is too large" } else { "'{text}' isn't a whole number above 0" }
+  )
+}
+
+pub fn Statement.finish(self) {
+  if @used < @tokens.size { fail @unexpected("a comma or the end of the line") }
+}
