@@ -1,0 +1,48 @@
+// What the experimenter asked for, with every name resolved to a number.
+import ./tokens { Count }
+
+pub type FactorId = Int  // A position in `Design.factors`.
+pub type LevelId = Int   // A position in `Factor.levels`.
+
+// A level, or none, for each factor. A trial has a level for all of them.
+pub type Combination = List<LevelId?>
+
+pub type Role = within | between
+
+pub data Choice { level: LevelId, weight: Count }
+
+pub data Factor {
+  name: Text,
+  role: Role,
+  line: Int,
+  parent: FactorId?,  // The factor that this one is nested in, which always comes before it.
+  levels: List<Text> = [],
+  level_ids: Map<Text, LevelId> = Map(),
+  // What's on offer under each level of the parent, or under none if there's no parent.
+  choices: Map<LevelId?, List<Choice>> = Map(),
+}
+
+pub data Design { factors: List<Factor> = [], repeats: Count = 1 }
+
+// The combination has to have a level for this factor's parent.
+pub fn Factor.choices_in(self, combination: Combination) -> [Choice] {
+  under = if @parent is some(parent) { combination[parent] } else { none }
+  @choices.get(under) else panic("a nested factor has levels under each level of its parent")
+}
+
+pub fn Design.factors_where(self, is_wanted: fn(FactorId) -> Bool) -> List<FactorId> {
+  List.filled_by(@factors.size, id => id).filter(id => is_wanted(id))
+}
+
+// The combination in which nothing has been chosen.
+pub fn Design.blank(self) -> Combination { List.filled(@factors.size, none) }
+
+// The names of a combination's levels, in the order of the factors.
+pub fn Design.level_names(self, combination: Combination) -> List<Text> {
+  var names = List<Text>()
+  for id, chosen in combination {
+    if chosen is some(level) { names.push(@factors[id].levels[level]) }
+  }
+
+  names
+}

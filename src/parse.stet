@@ -1,0 +1,138 @@
+// Reads a design. README.md describes the language.
+import ./design { Choice, Design, Factor, FactorId, LevelId, Role }
+import ./tokens { Mistake, Statement }
+
+// The columns that a trial list has before those of the factors.
+pub const reserved_names: List<Text> = ["participant", "block", "trial"]
+
+pub fn parse(text: Str) -> Design {
+  var design = Design {}, others = List<Statement>()
+  for statement in tokens.statements(text) {
+    var rest = copy statement
+    if rest.accept("within") {
+      read_factor(edit design, edit rest, :within)
+    } else if rest.accept("between") {
+      read_factor(edit design, edit rest, :between)
+    } else {
+      others.push(rest)
+    }
+  }
+
+  // The rest comes second, so that it can name a factor from anywhere in the file.
+  var given = Set<Text>()
+  for edit statement in others { read_setting(edit design, edit statement, edit given) }
+
+  if design.factors.is_empty() {
+    fail Mistake { line: 1, message: "a design needs a factor, as in 'within color: red, green'" }
+  }
+
+  for factor in design.factors { check_nesting_is_complete(design, factor) }
+  design
+}
+
+// NAME [in PARENT = LEVEL]: LEVEL [* WEIGHT], ...
+fn read_factor(edit design: Design, edit statement: Statement, role: Role) {
+  name = statement.name("a name for the factor")
+  var parent: FactorId? = none, under: LevelId? = none
+  if statement.accept("in") {
+    (outer, level) = read_factor_and_level(design, edit statement)
+    parent = outer
+    under = level
+  }
+
+  id = declare(edit design, Factor { name, role, parent, line: statement.line() })
+  edit factor = design.factors[id]
+  if factor.choices.has(under) {
+    fail statement.mistake("'{name}' already has its levels here")
+  }
+
+  statement.need(":")
+  choices = read_choices(edit factor, edit statement)
+  factor.choices[under] = choices
+  statement.finish()
+}
+
+// Adds the factor, or finds it again, since a nested one has a line for each level of its parent.
+fn declare(edit design: Design, take factor: Factor) -> FactorId {
+  line = factor.line
+  if reserved_names.has(factor.name) {
+    fail Mistake { line, message: "every list has a '{factor.name}' column, so use another name" }
+  }
+
+  if factor.role is :between and factor.parent is some(id) and design.factors[id].role is :within {
+    fail Mistake { line, message: "a between factor can't be nested in a within factor" }
+  }
+
+  if design.factors.find_where(other => other.name == factor.name) is some(id) {
+    first = design.factors[id]
+    if first.role == factor.role and first.parent == factor.parent { return id }
+    fail Mistake { line, message: "'{factor.name}' is declared differently on line {first.line}" }
+  }
+
+  design.factors.push(factor)
+  design.factors.size - 1
+}
+
+fn read_choices(edit factor: Factor, edit statement: Statement) -> List<Choice> {
+  var choices = List<Choice>(), listed = Set<LevelId>()
+  loop {
+    name = statement.name("a level")
+    level = factor.level_ids.get_or_insert(name, factor.levels.size)
+    if level == factor.levels.size { factor.levels.push(name) }
+    if not listed.add(level) { fail statement.mistake("'{name}' is listed twice") }
+
+    choices.push(Choice {
+      level,
+      weight: if statement.accept("*") { statement.count() } else { 1 },
+    })
+
+    if not statement.accept(",") { return choices }
+  }
+}
+
+// Without this, every trial with the forgotten level would be left out.
+fn check_nesting_is_complete(design: Design, factor: Factor) {
+  parent = design.factors[factor.parent else return]
+  for level, name in parent.levels {
+    if not factor.choices.has(level) {
+      message = "'{factor.name}' has no levels in {parent.name} = {name}"
+      fail Mistake { line: factor.line, message }
+    }
+  }
+}
+
+fn read_setting(edit design: Design, edit statement: Statement, edit given: Set<Text>) {
+  if accept_once(edit statement, "repeat", edit given) {
+    design.repeats = statement.count()
+  } else {
+    fail statement.unexpected("within, between or repeat")
+  }
+
+  statement.finish()
+}
+
+fn accept_once(edit statement: Statement, phrase: Str, edit given: Set<Text>) -> Bool {
+  if not statement.accept(phrase) { return false }
+  if not given.add(phrase) {
+    fail statement.mistake("a design can have only one '{phrase}' line")
+  }
+
+  true
+}
+
+fn read_factor_name(design: Design, edit statement: Statement) -> FactorId {
+  name = statement.name("the name of a factor")
+  design.factors.find_where(factor => factor.name == name)
+    else fail statement.mistake("no factor named '{name}' has been declared")
+}
+
+// FACTOR = LEVEL
+fn read_factor_and_level(design: Design, edit statement: Statement) -> (FactorId, LevelId) {
+  id = read_factor_name(design, edit statement)
+  statement.need("=")
+  name = statement.name("a level")
+  factor = design.factors[id]
+  level = factor.level_ids.get(name)
+    else fail statement.mistake("'{factor.name}' has no level named '{name}'")
+  (id, level)
+}

@@ -1,0 +1,44 @@
+fn refusal(text: Str) -> Text {
+  _ = parse(text) catch mistake { return "{mistake.line}: {mistake.message}" }
+  "accepted"
+}
+
+test "crossed, nested and weighted factors" {
+  design = parse("""
+    between hand: left, right
+    within cue: valid*3, invalid
+    within delay in cue = valid: 100, 200
+    within delay in cue = invalid: 200, 400
+    repeat 5
+    """)
+  expect design.factors.map(factor => factor.role) == [:between, :within, :within]
+  expect design.factors[1].choices_in(design.blank()).map(choice => choice.weight) == [3, 1]
+  expect design.factors[2].levels == ["100", "200", "400"]
+  expect design.factors[2].choices_in([none, 1, none]).map(choice => choice.level) == [1, 2]
+  expect design.repeats == 5
+}
+
+test "mistakes in factors" {
+  expect refusal("# empty") == "1: a design needs a factor, as in 'within color: red, green'"
+  expect refusal("within a: x,\n  x") == "2: 'x' is listed twice"
+  expect refusal("within a: x y") == "1: expected a comma or the end of the line, but found 'y'"
+  expect refusal("within a: x,") == "1: expected a level at the end of the line"
+  expect refusal("within a: x*0") == "1: '0' isn't a whole number above 0"
+  expect refusal("within a x") == "1: expected ':', but found 'x'"
+  expect refusal("within block: x") == "1: every list has a 'block' column, so use another name"
+  expect refusal("within a: x\nwithin a: y") == "2: 'a' already has its levels here"
+  expect refusal("within a: x\nbetween a: y") == "2: 'a' is declared differently on line 1"
+}
+
+test "mistakes in nesting" {
+  expect refusal("within b in b = x: x") == "1: no factor named 'b' has been declared"
+  expect refusal("within a: x\nwithin b in a = y: p") == "2: 'a' has no level named 'y'"
+  expect refusal("within a: x, y\nwithin b in a = x: p") == "2: 'b' has no levels in a = y"
+  expect refusal("within a: x\nbetween b in a = x: p")
+    == "2: a between factor can't be nested in a within factor"
+}
+
+test "mistakes in settings" {
+  expect refusal("repeat 2\nwithin a: x\nrepeat 3") == "3: a design can have only one 'repeat' line"
+  expect refusal("withn a: x").starts_with("1: expected within, between")
+}
