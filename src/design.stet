@@ -22,7 +22,10 @@ pub data Factor {
   choices: Map<LevelId?, List<Choice>> = Map(),
 }
 
-pub data Design { factors: List<Factor> = [], repeats: Count = 1 }
+// Each level of `item` gets one combination of the `over` factors, in place of all of them.
+pub data Rotation { item: FactorId, over: List<FactorId>, line: Int }
+
+pub data Design { factors: List<Factor> = [], repeats: Count = 1, rotation: Rotation? = none }
 
 // The combination has to have a level for this factor's parent.
 pub fn Factor.choices_in(self, combination: Combination) -> [Choice] {
@@ -32,6 +35,20 @@ pub fn Factor.choices_in(self, combination: Combination) -> [Choice] {
 
 pub fn Design.factors_where(self, is_wanted: fn(FactorId) -> Bool) -> List<FactorId> {
   List.filled_by(@factors.size, id => id).filter(id => is_wanted(id))
+}
+
+// True if `inner` is nested in `outer`, directly or by way of other factors.
+pub fn Design.is_nested_in(self, inner: FactorId, outer: FactorId) -> Bool {
+  var id = inner
+  loop {
+    id = @factors[id].parent else return false
+    if id == outer { return true }
+  }
+}
+
+// True for the factor whose levels are rotated, and for those that are nested in it.
+pub fn Design.is_item(self, id: FactorId) -> Bool {
+  @rotation is some(rotation) and (id == rotation.item or @is_nested_in(id, rotation.item))
 }
 
 // The combination in which nothing has been chosen.

@@ -1,5 +1,5 @@
 // Reads a design. README.md describes the language.
-import ./design { Choice, Design, Factor, FactorId, LevelId, Role }
+import ./design { Choice, Design, Factor, FactorId, LevelId, Role, Rotation }
 import ./tokens { Mistake, Statement }
 
 // The columns that a trial list has before those of the factors.
@@ -104,8 +104,10 @@ fn check_nesting_is_complete(design: Design, factor: Factor) {
 fn read_setting(edit design: Design, edit statement: Statement, edit given: Set<Text>) {
   if accept_once(edit statement, "repeat", edit given) {
     design.repeats = statement.count()
+  } else if accept_once(edit statement, "rotate", edit given) {
+    design.rotation = read_rotation(design, edit statement)
   } else {
-    fail statement.unexpected("within, between or repeat")
+    fail statement.unexpected("within, between, repeat or rotate")
   }
 
   statement.finish()
@@ -118,6 +120,51 @@ fn accept_once(edit statement: Statement, phrase: Str, edit given: Set<Text>) ->
   }
 
   true
+}
+
+// ITEM over FACTOR, ...
+fn read_rotation(design: Design, edit statement: Statement) -> Rotation {
+  item = read_within_factor(design, edit statement)
+  statement.need("over")
+  over = read_within_factors(design, edit statement)
+  for id in over {
+    name = design.factors[id].name
+    if id == item or design.is_nested_in(item, id) or design.is_nested_in(id, item) {
+      fail statement.mistake("items can't be rotated over '{name}', since they're tied to it")
+    }
+
+    // An item's conditions have to be known from the item and the participant's group.
+    parent = design.factors[id].parent else continue
+    outer = design.factors[parent]
+    if not (over.has(parent) or design.is_nested_in(item, parent) or outer.role is :between) {
+      fail statement.mistake("'{name}' is nested in '{outer.name}', so rotate over both")
+    }
+  }
+
+  Rotation { item, over, line: statement.line() }
+}
+
+// Returns them in the order of their declarations, which puts a parent before what's nested in it.
+fn read_within_factors(design: Design, edit statement: Statement) -> List<FactorId> {
+  var ids = List<FactorId>()
+  loop {
+    id = read_within_factor(design, edit statement)
+    if ids.has(id) {
+      fail statement.mistake("'{design.factors[id].name}' is listed twice")
+    }
+
+    ids.push(id)
+    if not statement.accept(",") { return ids.sorted() }
+  }
+}
+
+fn read_within_factor(design: Design, edit statement: Statement) -> FactorId {
+  id = read_factor_name(design, edit statement)
+  if design.factors[id].role is :between {
+    fail statement.mistake("'{design.factors[id].name}' doesn't vary within a participant")
+  }
+
+  id
 }
 
 fn read_factor_name(design: Design, edit statement: Statement) -> FactorId {

@@ -42,3 +42,12 @@ test "mistakes in settings" {
   expect refusal("repeat 2\nwithin a: x\nrepeat 3") == "3: a design can have only one 'repeat' line"
   expect refusal("withn a: x").starts_with("1: expected within, between")
 }
+
+test "mistakes in a rotation" {
+  factors = "between g: p, q\nwithin a: x\nwithin b in a = x: y, z\nwithin w: 1, 2\n"
+  expect refusal(factors + "rotate w over b, a") == "accepted"
+  expect refusal(factors + "rotate w over b") == "5: 'b' is nested in 'a', so rotate over both"
+  expect refusal(factors + "rotate w over g") == "5: 'g' doesn't vary within a participant"
+  expect refusal(factors + "rotate w over a, a") == "5: 'a' is listed twice"
+  expect refusal(factors + "rotate {each("a", "b")} over {each("a", "b")}").ends_with("tied to it")
+}

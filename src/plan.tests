@@ -1,4 +1,7 @@
 import ./parse { parse }
+import ./tokens { Mistake }
+
+fn Plan.trials_of(self, participant: Count) -> List<Combination> { @trials(@seat(participant)) }
 
 fn Plan.spell(self, combinations: [Combination]) -> Text {
   combinations.map(combination => @design.level_names(combination).join("-")).join(" ")
@@ -6,7 +9,7 @@ fn Plan.spell(self, combinations: [Combination]) -> Text {
 
 test "crossed factors give every combination, as often as the weights and repeats say" {
   plan = Plan(parse("within cue: v*2, i\nwithin side: l, r*3\nrepeat 2"))
-  trials = plan.trials(plan.groups[0])
+  trials = plan.trials_of(1)
   expect trials.size == 24
   expect trials.count(trial => trial == [0, 1]) == 12
   expect trials.count(trial => trial == [1, 0]) == 2
@@ -19,13 +22,56 @@ test "a nested level appears only under its parent" {
     within word in language = fr: chat
     within color: red, blue
     """))
-  expect plan.spell(plan.groups) == "en fr fr"
-  expect plan.spell(plan.trials(plan.groups[0])) == "en-cat-red en-cat-blue en-dog-red en-dog-blue"
-  expect plan.spell(plan.trials(plan.groups[1])) == "fr-chat-red fr-chat-blue"
+  expect plan.spell(plan.groups.map(group => group.levels)) == "en fr fr"
+  expect plan.spell(plan.trials_of(1)) == "en-cat-red en-cat-blue en-dog-red en-dog-blue"
+  expect plan.spell(plan.trials_of(2)) == "fr-chat-red fr-chat-blue"
 }
 
 test "a design that's too large to count is refused" {
   huge = Int.max_value()
   text = each("within a: x*{huge}, y*{huge}", "within a: x*4000000000\nrepeat 4000000000")
   expect Plan(parse(text)) fails TooLarge {}
+}
+
+test "items move on by one condition in each item list, within each group" {
+  plan = Plan(parse("between g: p, q\nwithin w: a, b, c\nwithin c: 1, 2, 3\nrotate w over c"))
+  expect plan.rotation_size == 6
+  expect plan.spell(plan.trials_of(1)) == "p-a-1 p-b-2 p-c-3"
+  expect plan.spell(plan.trials_of(2)) == "q-a-1 q-b-2 q-c-3"
+  expect plan.spell(plan.trials_of(3)) == "p-a-2 p-b-3 p-c-1"
+  expect plan.spell(plan.trials_of(6)) == "q-a-3 q-b-1 q-c-2"
+  expect plan.trials_of(7) == plan.trials_of(1)
+}
+
+test "a weighted condition gets more items, and no item more trials" {
+  plan = Plan(parse("within w: a, b, c\nwithin cue: v*2, i\nrotate w over cue"))
+  expect plan.rotation_size == 3
+  expect plan.spell(plan.trials_of(2)) == "a-v b-i c-v"
+}
+
+test "each pool of items can have conditions of its own" {
+  plan = Plan(parse("""
+    within kind: t, f
+    within w in kind = t: a, b
+    within w in kind = f: x, y, z
+    within c in kind = t: hi, lo
+    within c in kind = f: 1, 2, 3
+    rotate w over c
+    """))
+  expect plan.rotation_size == 6
+  expect plan.spell(plan.trials_of(4)) == "t-a-lo t-b-hi f-x-1 f-y-2 f-z-3"
+}
+
+test "items that can't fill their conditions evenly are refused" {
+  rest = "\nwithin c: 1, 2\nrotate w over c"
+  expect Plan(parse("within w: a, b, c" + rest)) fails Mistake {
+    line: 3,
+    message: "'w' has 3 items, but needs a multiple of 2 to fill its conditions evenly",
+  }
+
+  uneven = each("within w: a*2, b", "within w: a, b\nwithin v in w = a: x\nwithin v in w = b: x, y")
+  expect Plan(parse(uneven + rest)) fails Mistake {
+    message: "the items of 'w' need equal numbers of trials to be rotated",
+    ..,
+  }
 }
