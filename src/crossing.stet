@@ -43,7 +43,7 @@ pub fn spell_out(cells: [Cell]) -> List<Combination> {
 
 // True if no count of this design's trials can overflow, whichever factors are crossed.
 pub fn is_countable(design: Design) -> Bool {
-  var multipliers: List<i128> = [design.repeats]
+  var multipliers: List<i128> = [design.repeats, design.rounds]
   for factor in design.factors {
     var heaviest: i128 = 0
     for _, choices in factor.choices {

@@ -1,4 +1,5 @@
 // What the experimenter asked for, with every name resolved to a number.
+import ./block_order { BlockOrder }
 import ./tokens { Count }
 
 pub type FactorId = Int  // A position in `Design.factors`.
@@ -25,7 +26,14 @@ pub data Factor {
 // Each level of `item` gets one combination of the `over` factors, in place of all of them.
 pub data Rotation { item: FactorId, over: List<FactorId>, line: Int }
 
-pub data Design { factors: List<Factor> = [], repeats: Count = 1, rotation: Rotation? = none }
+pub data Design {
+  factors: List<Factor> = [],
+  repeats: Count = 1,  // How often each trial comes within its block.
+  rotation: Rotation? = none,
+  blocked_by: List<FactorId> = [],
+  block_order: BlockOrder = :balanced,
+  rounds: Count = 1,  // How often a participant goes through all the blocks.
+}
 
 // The combination has to have a level for this factor's parent.
 pub fn Factor.choices_in(self, combination: Combination) -> [Choice] {
@@ -62,4 +70,9 @@ pub fn Design.level_names(self, combination: Combination) -> List<Text> {
   }
 
   names
+}
+
+// The part of a combination that belongs to these factors.
+pub fn only(combination: Combination, factors: [FactorId]) -> Combination {
+  List.filled_by(combination.size, id => if factors.has(id) { combination[id] } else { none })
 }

@@ -1,4 +1,5 @@
 // Reads a design. README.md describes the language.
+import ./block_order { BlockOrder }
 import ./design { Choice, Design, Factor, FactorId, LevelId, Role, Rotation }
 import ./tokens { Mistake, Statement }
 
@@ -106,8 +107,15 @@ fn read_setting(edit design: Design, edit statement: Statement, edit given: Set<
     design.repeats = statement.count()
   } else if accept_once(edit statement, "rotate", edit given) {
     design.rotation = read_rotation(design, edit statement)
+  } else if accept_once(edit statement, "blocks by", edit given) {
+    design.blocked_by = read_within_factors(design, edit statement)
+  } else if accept_once(edit statement, "block order", edit given) {
+    design.block_order = BlockOrder.from_name(statement.name("an order"))
+      else fail statement.mistake("a block order is balanced, latin or fixed")
+  } else if accept_once(edit statement, "rounds", edit given) {
+    design.rounds = statement.count()
   } else {
-    fail statement.unexpected("within, between, repeat or rotate")
+    fail statement.unexpected("within, between, repeat, rotate, blocks by, block order or rounds")
   }
 
   statement.finish()

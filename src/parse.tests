@@ -51,3 +51,8 @@ test "mistakes in a rotation" {
   expect refusal(factors + "rotate w over a, a") == "5: 'a' is listed twice"
   expect refusal(factors + "rotate {each("a", "b")} over {each("a", "b")}").ends_with("tied to it")
 }
+
+test "mistakes in blocks" {
+  expect refusal("between a: x\nblocks by a") == "2: 'a' doesn't vary within a participant"
+  expect refusal("block order random") == "1: a block order is balanced, latin or fixed"
+}

@@ -1,7 +1,13 @@
 import ./parse { parse }
 import ./tokens { Mistake }
 
-fn Plan.trials_of(self, participant: Count) -> List<Combination> { @trials(@seat(participant)) }
+fn Plan.trials_of(self, participant: Count) -> List<Combination> {
+  @blocks(@seat(participant)).flat_map(block => block.trials)
+}
+
+fn Plan.order_of(self, participant: Count) -> Text {
+  @spell(@blocks(@seat(participant)).map(block => block.levels))
+}
 
 fn Plan.spell(self, combinations: [Combination]) -> Text {
   combinations.map(combination => @design.level_names(combination).join("-")).join(" ")
@@ -74,4 +80,34 @@ test "items that can't fill their conditions evenly are refused" {
     message: "the items of 'w' need equal numbers of trials to be rotated",
     ..,
   }
+}
+
+test "block orders are crossed with item lists" {
+  plan = Plan(parse("within w: a, b\nwithin c: 1, 2\nrotate w over c\nblocks by c"))
+  expect plan.rotation_size == 4
+  expect [1, 2, 3, 4].map(participant => plan.spell(plan.trials_of(participant)))
+    == ["a-1 b-2", "a-2 b-1", "b-2 a-1", "b-1 a-2"]
+}
+
+test "each round has the same blocks in the same order" {
+  plan = Plan(parse("within task: x, y, z\nblocks by task\nblock order latin\nrounds 2"))
+  expect plan.rotation_size == 3
+  expect plan.order_of(2) == "y z x y z x"
+}
+
+test "a fixed order is the one that's written for the participant's group" {
+  plan = Plan(parse("""
+    between g: p, q
+    within task in g = p: x, y
+    within task in g = q: y, z, x
+    blocks by task
+    block order fixed
+    """))
+  expect plan.rotation_size == 2
+  expect (plan.order_of(1), plan.order_of(2)) == ("x y", "y z x")
+}
+
+test "there's no block for a condition that an item doesn't have" {
+  plan = Plan(parse("within w: a, b\nwithin c: 1, 2\nrotate w over c\nblocks by w, c"))
+  expect plan.order_of(1) == "a-1 b-2"
 }

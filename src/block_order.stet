@@ -1,0 +1,46 @@
+// The orders in which participants take their blocks.
+import ./latin
+
+pub type BlockOrder =
+  | balanced  // a Williams square, in which each block also follows each other equally often
+  | latin     // a cyclic square
+  | fixed     // as written, for everyone
+
+// The number of orders that it takes to balance this many blocks.
+pub fn BlockOrder.period(self, blocks: Size) -> Int {
+  match self {
+    :balanced => if blocks % 2 == 1 and blocks > 1 { 2 * blocks } else { blocks }
+    :latin => blocks
+    :fixed => 1
+  }
+}
+
+// The block that comes at this position in this order. The orders repeat after their period.
+pub fn BlockOrder.block_at(self, blocks: Size, order: Size, position: Size) -> Size {
+  require position < blocks
+  claim result < blocks
+
+  match self {
+    :balanced => {
+      // An odd number of blocks needs the square's mirror image too.
+      is_mirrored = order % @period(blocks) >= blocks
+      place = if is_mirrored { blocks - 1 - position } else { position }
+      latin.cyclic(order, zigzag(blocks, place), blocks)
+    }
+    :latin => latin.cyclic(order, position, blocks)
+    :fixed => position
+  }
+}
+
+// The first row of a Williams square: 0, 1, n - 1, 2, n - 2 and so on.
+fn zigzag(blocks: Size, place: Size) -> Size {
+  require place < blocks
+
+  if place % 2 == 1 or place == 0 { (place + 1) / 2 } else { blocks - place / 2 }
+}
+
+// An order has as many positions as there are blocks, so none is left out either.
+pub proof fn no_block_comes_twice(kind: BlockOrder, blocks: Size, order: Size, a: Size, b: Size) {
+  require a < b < blocks
+  claim kind.block_at(blocks, order, a) != kind.block_at(blocks, order, b)
+}
