@@ -1,5 +1,6 @@
 // What the experimenter asked for, with every name resolved to a number.
 import ./block_order { BlockOrder }
+import ./rules { Rule }
 import ./tokens { Count }
 
 pub type FactorId = Int  // A position in `Design.factors`.
@@ -33,6 +34,7 @@ pub data Design {
   blocked_by: List<FactorId> = [],
   block_order: BlockOrder = :balanced,
   rounds: Count = 1,  // How often a participant goes through all the blocks.
+  rules: List<Rule> = [],
 }
 
 // The combination has to have a level for this factor's parent.

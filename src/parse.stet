@@ -1,6 +1,7 @@
 // Reads a design. README.md describes the language.
 import ./block_order { BlockOrder }
 import ./design { Choice, Design, Factor, FactorId, LevelId, Role, Rotation }
+import ./rules { Likeness, Limit, Pattern, Rule }
 import ./tokens { Mistake, Statement }
 
 // The columns that a trial list has before those of the factors.
@@ -50,7 +51,7 @@ fn read_factor(edit design: Design, edit statement: Statement, role: Role) {
   statement.need(":")
   choices = read_choices(edit factor, edit statement)
   factor.choices[under] = choices
-  statement.finish()
+  statement.finish("a comma or the end of the line")
 }
 
 // Adds the factor, or finds it again, since a nested one has a line for each level of its parent.
@@ -114,8 +115,12 @@ fn read_setting(edit design: Design, edit statement: Statement, edit given: Set<
       else fail statement.mistake("a block order is balanced, latin or fixed")
   } else if accept_once(edit statement, "rounds", edit given) {
     design.rounds = statement.count()
+  } else if read_limit(design, edit statement) is some(limit) {
+    design.rules.push(Rule { limit, line: statement.line(), wording: statement.wording() })
   } else {
-    fail statement.unexpected("within, between, repeat, rotate, blocks by, block order or rounds")
+    fail statement.unexpected(
+      "within, between, repeat, rotate, blocks by, block order, rounds, at most, at least or never"
+    )
   }
 
   statement.finish()
@@ -128,6 +133,52 @@ fn accept_once(edit statement: Statement, phrase: Str, edit given: Set<Text>) ->
   }
 
   true
+}
+
+// Returns none if the statement isn't a rule.
+fn read_limit(design: Design, edit statement: Statement) -> Limit? {
+  if statement.accept("at most") {
+    most = statement.count()
+    statement.need("in a row with")
+    Limit.run(most, read_likeness(design, edit statement))
+  } else if statement.accept("at least") {
+    least = statement.count()
+    statement.need("between trials with")
+    Limit.gap(least, read_likeness(design, edit statement))
+  } else if statement.accept("never") {
+    first = read_pattern(design, edit statement)
+    statement.need("then")
+    Limit.ban(first, read_pattern(design, edit statement))
+  } else {
+    none
+  }
+}
+
+// same FACTOR and ..., or a pattern
+fn read_likeness(design: Design, edit statement: Statement) -> Likeness {
+  // A matching task may well have a factor that's named "same".
+  var ahead = copy statement
+  if ahead.accept("same =") or not statement.accept("same") {
+    return :both_match(read_pattern(design, edit statement))
+  }
+
+  var factors: List<FactorId> = [read_factor_name(design, edit statement)]
+  while statement.accept("and") { factors.push(read_factor_name(design, edit statement)) }
+  :same(factors)
+}
+
+// FACTOR = LEVEL and ...
+fn read_pattern(design: Design, edit statement: Statement) -> Pattern {
+  var pattern: Pattern = []
+  loop {
+    (id, level) = read_factor_and_level(design, edit statement)
+    if pattern.any(((other, _)) => other == id) {
+      fail statement.mistake("a trial has only one level of '{design.factors[id].name}'")
+    }
+
+    pattern.push((id, level))
+    if not statement.accept("and") { return pattern }
+  }
 }
 
 // ITEM over FACTOR, ...

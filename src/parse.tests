@@ -56,3 +56,13 @@ test "mistakes in blocks" {
   expect refusal("between a: x\nblocks by a") == "2: 'a' doesn't vary within a participant"
   expect refusal("block order random") == "1: a block order is balanced, latin or fixed"
 }
+
+test "mistakes in rules" {
+  factors = "within same: yes, no\n"
+  expect refusal(factors + "at most 2 in a row with same {each("same", "= no")}") == "accepted"
+  expect refusal(factors + "at most 2 with same same")
+    == "2: expected 'in a row with', but found 'with'"
+  expect refusal(factors + "never same = yes") == "2: expected 'then' at the end of the line"
+  expect refusal(factors + "never same = yes and same = no then same = no")
+    == "2: a trial has only one level of 'same'"
+}

@@ -74,6 +74,12 @@ fn Token.is_mark(self, mark: Str) -> Bool { @kind is not :quoted and @text == ma
 // The line of the token that was read last, or of the first if none has been.
 pub fn Statement.line(self) -> Int { @tokens[max(@used - 1, 0)].line }
 
+pub fn Statement.wording(self) -> Text {
+  @tokens
+    .map(token => if token.kind is :quoted { "\"{token.text}\"" } else { token.text })
+    .join(" ")
+}
+
 pub fn Statement.mistake(self, message: Str) -> Mistake { Mistake { line: @line(), message } }
 
 // Says that the next token isn't the one that was wanted.
@@ -114,6 +120,6 @@ pub fn Statement.count(edit self) -> Count {
   )
 }
 
-pub fn Statement.finish(self) {
-  if @used < @tokens.size { fail @unexpected("a comma or the end of the line") }
+pub fn Statement.finish(self, wanted: Str = "the end of the line") {
+  if @used < @tokens.size { fail @unexpected(wanted) }
 }
