@@ -1,0 +1,18 @@
+import ./puzzles { Drawn }
+import ./rules { is_legal }
+
+test "a repaired order is legal, and stirring keeps it so" (drawn: Drawn, seed: u8) {
+  puzzle = drawn.puzzle()
+  var order = cards.deal(puzzle.trials, puzzle.rules), rng = random.new(seed)
+  if not repair(edit order, puzzle.rules, edit rng, 200) { return }
+  expect is_legal(order.map(card => card.trial), puzzle.rules)
+  stir(edit order, puzzle.rules, edit rng)
+  expect is_legal(order.map(card => card.trial), puzzle.rules)
+}
+
+test "it mends a long block, given the steps" {
+  puzzle = puzzles.from_design("within c: r, g, b\nrepeat 100\nat most 2 in a row with same c")
+  var order = cards.deal(puzzle.trials, puzzle.rules), rng = random.new(1)
+  expect not repair(edit order, puzzle.rules, edit rng, 100)
+  expect repair(edit order, puzzle.rules, edit rng, 10_000)
+}
