@@ -2,7 +2,7 @@
 import ./design { Combination }
 import ./parse { parse }
 import ./plan { Plan }
-import ./rules { Likeness, Limit, Rule }
+import ./rules { Likeness, Limit, Rule, is_legal }
 
 pub data Puzzle { trials: List<Combination>, rules: List<Rule> }
 
@@ -52,4 +52,17 @@ pub fn Drawn.puzzle(self) -> Puzzle {
     rules: @rules.first_items(3)
       .map(rule => Rule { limit: rule.limit(), line: 1, wording: "{rule}" }),
   }
+}
+
+// Tries every order that starts legally, with none of the search's counting.
+pub fn Puzzle.has_legal_order(self) -> Bool { can_finish([], @trials, @rules) }
+
+fn can_finish(placed: [Combination], left: [Combination], rules: [Rule]) -> Bool {
+  if not is_legal(placed, rules) { return false }
+  for at, trial in left {
+    if left[..at].has(trial) { continue }
+    if can_finish(placed + [trial], left[..at] + left[at + 1..], rules) { return true }
+  }
+
+  left.is_empty()
 }

@@ -1,0 +1,51 @@
+import ./puzzles { Drawn, Puzzle }
+import ./rules { is_legal }
+
+fn expect_right_answer(puzzle: Puzzle) {
+  var order = cards.deal(puzzle.trials, puzzle.rules)
+  outcome = search(edit order, puzzle.rules, 1_000_000)
+  if puzzle.has_legal_order() {
+    expect outcome == :found
+    expect is_legal(order.map(card => card.trial), puzzle.rules)
+  } else {
+    expect outcome == :exhausted
+  }
+}
+
+test "it finds an order just when trying them all does" (drawn: Drawn) {
+  expect_right_answer(drawn.puzzle())
+}
+
+test "each kind of rule is decided rightly on both sides of what's possible" {
+  rule = each(
+    "at most 1 in a row with same c",
+    "at most 2 in a row with c = r",
+    "at least 2 between trials with same c",
+    "at least 3 between trials with c = g",
+    "never c = r then c = r",
+    "never c = r then c = g",
+    "never warm = yes then dark = yes",
+  )
+  for red in 1..=7 {
+    for green in 1..=3 {
+      for blue in 1..=2 {
+        expect_right_answer(puzzles.from_design("""
+          within c: r*{red}, g*{green}, b*{blue}
+          within warm in c = r: yes
+          within warm in c = g: yes
+          within warm in c = b: no
+          within dark in c = r: no
+          within dark in c = g: yes
+          within dark in c = b: yes
+          {rule}
+          """))
+      }
+    }
+  }
+}
+
+test "running out of steps isn't taken for having tried everything" {
+  puzzle = puzzles.from_design("within c: r*5, g*5\nat most 1 in a row with same c")
+  var order = cards.deal(puzzle.trials, puzzle.rules)
+  expect search(edit order, puzzle.rules, 5) == :out_of_steps
+}
