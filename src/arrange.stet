@@ -1,0 +1,68 @@
+// Puts a block's trials in a random order that keeps every rule, or says why it couldn't.
+import random { Rng }
+import ./backtrack
+import ./cards { Card }
+import ./design { Combination }
+import ./repair
+import ./rules { Rule, is_legal }
+import ./stock { Stock }
+import ./tokens { Count }
+
+pub const default_max_steps = 20_000_000
+
+pub type NoOrder =
+  | impossible_rule(Rule)  // no order keeps this rule, even by itself
+  | impossible_together    // every order was ruled out
+  | gave_up(steps: Int)    // there may be one
+
+pub fn arrange(
+  trials: [Combination],
+  rules: [Rule],
+  edit rng: Rng,
+  max_steps: Count,
+) -> List<Combination> {
+  claim if succeeds { is_permutation(result, trials) }
+  claim if succeeds { is_legal(result, rules) }
+
+  var order = cards.deal(trials, rules)
+  if Stock(order, rules).doomed_rule([], rules) is some(index) {
+    fail NoOrder.impossible_rule(rules[index])
+  }
+
+  if rules.is_empty() {
+    rng.shuffle(edit order)
+  } else {
+    search(edit order, rules, edit rng, max_steps)
+    repair.stir(edit order, rules, edit rng)
+  }
+
+  arranged = order.map(card => card.trial)
+  if not is_legal(arranged, rules) { panic("the search returned an order that breaks a rule") }
+  arranged
+}
+
+// Gives the two searches ever longer turns, each from a new shuffle. The limit only cuts the last
+// turn short, so raising it never changes an order that was found under the lower one.
+fn search(edit order: List<Card>, rules: [Rule], edit rng: Rng, max_steps: Count) {
+  claim is_permutation(order, old order)
+
+  var steps_left: Int = max_steps, turn_steps = 1000 + 50 * order.size, is_repairing = true
+  while steps_left > 0 {
+    steps = min(turn_steps, steps_left)
+    rng.shuffle(edit order)
+    if is_repairing {
+      if repair.repair(edit order, rules, edit rng, steps) { return }
+    } else {
+      match backtrack.search(edit order, rules, steps) {
+        :found => return
+        :exhausted => fail NoOrder.impossible_together
+        :out_of_steps => turn_steps += turn_steps / 4
+      }
+    }
+
+    steps_left -= steps
+    is_repairing = not is_repairing
+  }
+
+  fail NoOrder.gave_up(max_steps)
+}

@@ -1,0 +1,68 @@
+import ./puzzles { Drawn, Puzzle, from_design }
+
+fn solve(puzzle: Puzzle, seed: Int = 1, max_steps: Count = default_max_steps) -> List<Combination> {
+  var rng = random.new(seed)
+  arrange(puzzle.trials, puzzle.rules, edit rng, max_steps)
+}
+
+test "it says that no order exists just when none does" (drawn: Drawn, seed: u8) {
+  puzzle = drawn.puzzle()
+  if puzzle.has_legal_order() {
+    expect is_legal(solve(puzzle, seed), puzzle.rules)
+  } else {
+    expect solve(puzzle, seed) fails :impossible_rule(_) | :impossible_together
+  }
+}
+
+test "the three ways to have no order" {
+  expect solve(
+    from_design("within c: r*5, g\nnever c = g then c = g\nat most 2 in a row with same c")
+  ) fails :impossible_rule(Rule { line: 3, .. })
+  expect solve(
+    from_design("within c: r*9, g*9\nnever c = r then c = g\nnever c = g then c = r")
+  ) fails :impossible_together
+  expect solve(
+    from_design("within c: r*50, g*50\nat most 1 in a row with same c"),
+    max_steps: 99,
+  ) fails :gave_up(99)
+}
+
+test "it solves long blocks whose rules leave little room" {
+  words = List.filled_by(40, n => "w{n}").join(", ")
+  puzzle = from_design(
+    each(
+      "within c: r*501, g*500\nat most 1 in a row with same c",
+      "within c: r*302, g*100\nat most 3 in a row with same c",
+      "within w: {words}\nrepeat 5\nat least 39 between trials with same w",
+      "within c: r, g\nwithin w: {words}\nrepeat 2\nat most 1 in a row with same c\n"
+        + "at least 20 between trials with same w",
+      "within a: x*3, y\nwithin b: x*3, y\nrepeat 25\nat most 4 in a row with same a\n"
+        + "at most 4 in a row with same b",
+    )
+  )
+  expect solve(puzzle, each(1..=3)).size == puzzle.trials.size
+}
+
+test "a higher limit doesn't change an order that was found" {
+  puzzle =
+    from_design("within c: r, g\nwithin n: 1, 2, 3\nrepeat 20\nat most 1 in a row with same c")
+  expect solve(puzzle, max_steps: 10_000) == solve(puzzle)
+}
+
+test "each legal order of a small block is about equally likely" {
+  puzzle = from_design("within c: r*3, g*3\nat most 2 in a row with same c")
+  var seen = Map<List<Combination>, Int>()
+  for seed in 0..2800 { seen.increment(solve(puzzle, seed)) }
+  expect seen.size == 14
+  expect seen.all((_, count) => 150 <= count <= 250)
+}
+
+test "rare trials aren't pushed to one end of a block" {
+  puzzle = from_design("within cue: valid*60, invalid*20\nat most 4 in a row with cue = valid")
+  var early = 0
+  for seed in 0..200 {
+    early += solve(puzzle, seed)[..40].count(trial => trial[0] == 1)
+  }
+
+  expect 1950 <= early <= 2050
+}
