@@ -1,0 +1,40 @@
+// Describes the size of a design, so that the experimenter knows how many people to recruit.
+import ./plan { Plan, Seat }
+
+// The least and the most of some counts.
+pub data Spread { least: Int, most: Int }
+
+pub fn widen(spread: Spread?, count: Int) -> Spread {
+  known = spread else return Spread { least: count, most: count }
+  Spread { least: min(known.least, count), most: max(known.most, count) }
+}
+
+pub fn Spread.wording(self) -> Text {
+  if @least == @most { "{@most}" } else { "{@least} to {@most}" }
+}
+
+pub fn rotation_line(plan: Plan) -> Text {
+  parts = [
+    plan.groups.size.with_noun("group", "groups"),
+    plan.item_lists.with_noun("item list", "item lists"),
+    plan.block_orders.with_noun("block order", "block orders"),
+  ]
+  people = plan.rotation_size.with_noun("participant", "participants")
+  "Full rotation: {people} ({parts.join(" x ")})\n"
+}
+
+pub fn describe(plan: Plan) -> Text {
+  var block_counts: Spread? = none, trial_counts: Spread? = none
+  for group in 0..plan.groups.size {
+    for item_list in 0..plan.item_lists {
+      blocks = plan.blocks(Seat { group, item_list, block_order: 0 })
+      block_counts = widen(block_counts, blocks.size)
+      trial_counts = widen(trial_counts, blocks.sum(block => block.trials.size))
+    }
+  }
+
+  (some(blocks), some(trials)) = (block_counts, trial_counts) else panic("a rotation isn't empty")
+  rotation_line(plan)
+    + "Blocks for each participant: {blocks.wording()}\n"
+    + "Trials for each participant: {trials.wording()}\n"
+}
