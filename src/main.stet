@@ -1,26 +1,44 @@
 import cli
+import error
 import io
 import system
+import ./arrange
+import ./output { Request }
 import ./parse { parse }
 import ./plan { Plan, TooLarge }
+import ./session { Stuck }
 import ./summary
-import ./tokens { Mistake }
+import ./tokens { Count, Mistake }
 
 // Expands an experiment's design into a balanced trial list for each participant.
 type Command =
-  | check(design: cli.File)  // read a design, and say how many participants and trials it takes
+  | check(design: cli.File)         // say how many participants and trials a design takes
+  | build(design: cli.File, Build)  // write the trial lists and a table of their balance
+
+data Build {
+  out: cli.File,  // a new or empty folder to write to
+  seed: Int,  // the same seed gives the same lists
+  participants: Count?,  // how many lists to write, if not one full rotation
+  max_steps: Count = arrange.default_max_steps,  // how long to search for each block's order
+}
 
 Command is cli.Cli
+Build is cli.Cli { out as "--out FOLDER" }
 
 table Trouble | exit_code: u8 {
+  no_order    | 1
   bad_input   | 2
+  not_saved   | 3
 }
 
 data Failure { trouble: Trouble, message: Text }
 
-fn load(file: cli.File) -> Plan {
-  text = io.read_text(file.path()) catch e { fail Failure { trouble: :bad_input, message: "{e}" } }
-  Plan(parse(text)) catch e {
+fn read_source(file: cli.File) -> Text {
+  io.read_text(file.path()) catch e { fail Failure { trouble: :bad_input, message: "{e}" } }
+}
+
+fn compile(source: Str) -> Plan {
+  Plan(parse(source)) catch e {
     message = match e {
       Mistake(mistake) => "line {mistake.line}: {mistake.message}"
       TooLarge(_) => "the design has more trials or participants than can be counted"
@@ -30,9 +48,36 @@ fn load(file: cli.File) -> Plan {
   }
 }
 
+fn build(source: Str, options: Build) {
+  plan = compile(source)
+  participants = options.participants else plan.rotation_size
+  request = Request { participants, seed: options.seed, max_steps: options.max_steps }
+  output.write(options.out.path(), source, plan, request) catch e {
+    fail match e {
+      Stuck(stuck) => Failure {
+        trouble: :no_order,
+        message: "{stuck.wording()}. Nothing was written.",
+      }
+      error.Error(problem) => Failure { trouble: :not_saved, message: why_not_saved(problem) }
+    }
+  }
+
+  Console.print("Wrote {participants.with_noun("trial list", "trial lists")}.")
+  if summary.shortfall(plan, participants) is some(warning) { io.print_error(warning) }
+}
+
+fn why_not_saved(problem: error.Error) -> Text {
+  if problem.code == "exists" {
+    return "--out has to be a new or empty folder. Nothing was written."
+  }
+
+  "couldn't save the lists: {problem.operator_message()}"
+}
+
 fn run(command: Command) {
   match command {
-    :check(file) => Console.print(summary.describe(load(file)).trim_end())
+    :check(file) => Console.print(summary.describe(compile(read_source(file))).trim_end())
+    :build(file, options) => build(read_source(file), options)
   }
 }
 

@@ -1,5 +1,7 @@
 // These tests run the real main on a simulated machine.
-import server/scenarios { CommandResult, run_command }
+import server/scenarios {
+  CommandResult, check_all_or_nothing, check_concurrent, read_file, run_command,
+}
 
 const stroop: [u8] = embed "../examples/stroop.design"
 
@@ -36,4 +38,94 @@ test "a design that can't be read" with scenarios {
     expect run_command("check d") == refused(2, "line 2: no factor named 'b' has been declared")
     expect run_command("check x") == refused(2, "\"x\": no such file or folder")
   })
+}
+
+fn saved(path: Str) -> Text { read_file(path) else panic("the file wasn't written") }
+
+test "build writes a list for each participant of a rotation" with scenarios {
+  design = "within w: \"a, b\", c*2\nbetween g: p, q\nrounds 2\nat most 1 in a row with same w"
+  with_design(design, () => {
+    expect run_command("build d --seed 1 --out o")
+      == CommandResult { stdout: "Wrote 2 trial lists.\n" }
+    expect saved("o/participant-002.csv") == """
+      participant,block,trial,w,g
+      2,1,1,c,q
+      2,1,2,"a, b",q
+      2,1,3,c,q
+      2,2,4,c,q
+      2,2,5,"a, b",q
+      2,2,6,c,q
+
+      """
+    expect read_file("o/participant-003.csv") is none
+    expect saved("o/design.txt") == design
+  })
+}
+
+test "a list depends on the seed and the participant, and not on how many there are"
+    with scenarios {
+  with_design(stroop, () => {
+    _ = run_command("build d --seed 1 --out few --participants 2")
+    _ = run_command("build d --seed 1 --out many --participants 14")
+    _ = run_command("build d --seed 2 --out other --participants 2")
+    expect saved("few/participant-002.csv") == saved("many/participant-002.csv")
+    expect saved("few/participant-002.csv") != saved("other/participant-002.csv")
+    expect saved("few/participant-002.csv")
+      != saved("many/participant-014.csv").replace("\n14,", "\n2,")
+  })
+}
+
+test "part of a rotation gets a warning" with scenarios {
+  with_design(stroop, () => {
+    result = run_command("build d --seed 1 --out o --participants 13")
+    expect result.exit_code == 0
+    expect result.stderr.starts_with("Warning: the last rotation has only 1 of its 12 participants")
+  })
+}
+
+test "if one participant has no legal order, nobody gets a list" with scenarios {
+  design =
+    "between g: p, q\nwithin c in g = p: r, b\nwithin c in g = q: r*3, b\nnever c = r then c = r"
+  with_design(design, () => {
+    expect run_command("build d --seed 1 --out o") == refused(
+      1,
+      "participant 2, block 1: no order of its trials can keep the rule on line 4, "
+        + "'never c = r then c = r'. Nothing was written.",
+    )
+    expect read_file("o/participant-001.csv") is none
+  })
+}
+
+test "a search that runs out doesn't say that there's no order" with scenarios {
+  with_design(stroop, () => {
+    expect run_command("build d --seed 1 --out o --max-steps 5") == refused(
+      1,
+      "participant 1, block 1: no legal order was found in 5 steps, though there may be one. "
+        + "Try a higher --max-steps, or change the rules. Nothing was written.",
+    )
+  })
+}
+
+test "lists are never overwritten" with scenarios {
+  with_design(stroop, () => {
+    _ = run_command("build d --seed 1 --out o")
+    first = saved("o/participant-001.csv")
+    expect run_command("build d --seed 2 --out {each("o", "d")}")
+      == refused(3, "--out has to be a new or empty folder. Nothing was written.")
+    expect saved("o/participant-001.csv") == first
+    expect saved("d").bytes == stroop
+  })
+}
+
+const small = "between g: p, q\nwithin w: a, b, c, d"
+
+test "whatever fails, there are all the lists or none" with scenarios {
+  with_design(small, () => check_all_or_nothing("build d --seed 1 --out o"))
+}
+
+test "two builds at once don't mix their lists" with scenarios {
+  with_design(
+    small,
+    () => check_concurrent("build d --seed 1 --out o", "build d --seed 2 --out o", busy: ["busy"]),
+  )
 }

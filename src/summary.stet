@@ -38,3 +38,11 @@ pub fn describe(plan: Plan) -> Text {
     + "Blocks for each participant: {blocks.wording()}\n"
     + "Trials for each participant: {trials.wording()}\n"
 }
+
+// A warning, if this many participants don't make whole rotations.
+pub fn shortfall(plan: Plan, participants: Int) -> Text? {
+  extra = participants % plan.rotation_size
+  if extra == 0 { return none }
+  "Warning: the last rotation has only {extra} of its {plan.rotation_size} participants, "
+    + "so groups, items and block orders may not be balanced."
+}

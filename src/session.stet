@@ -1,0 +1,67 @@
+// One participant's trials, in the order in which they're run.
+import csv
+import random
+import ./arrange { NoOrder, arrange }
+import ./design { Design }
+import ./parse
+import ./plan { Block, Plan }
+import ./rules { is_legal }
+import ./tokens { Count }
+
+// Blocks are numbered from 1.
+pub data Stuck { participant: Count, block: Int, reason: NoOrder }
+
+// Each participant has their own stream of random numbers, so a list doesn't depend on the others.
+pub fn make(plan: Plan, participant: Count, seed: Int, max_steps: Count) -> List<Block> {
+  claim if succeeds { is_arrangement(result, plan.blocks(plan.seat(participant))) }
+  claim if succeeds {
+    every block in result { is_legal(block.trials, plan.design.rules) }
+  }
+
+  var rng = random.stream(seed, participant), blocks = List<Block>()
+  for index, block in plan.blocks(plan.seat(participant)) {
+    trials = arrange(block.trials, plan.design.rules, edit rng, max_steps) catch reason {
+      fail Stuck { participant, block: index + 1, reason }
+    }
+
+    blocks.push(Block { levels: block.levels, trials })
+  }
+
+  blocks
+}
+
+// The same blocks in the same order, with no trial lost, added or moved to another block.
+pub spec fn is_arrangement(arranged: [Block], planned: [Block]) -> Bool {
+  arranged.size == planned.size and every at, block in arranged {
+    block.levels == planned[at].levels and is_permutation(block.trials, planned[at].trials)
+  }
+}
+
+// The width is fixed, so that a list keeps its name when more participants are added.
+pub fn file_name(participant: Count) -> Text { "participant-{participant.zero_pad(3)}.csv" }
+
+pub fn to_csv(design: Design, participant: Count, blocks: [Block]) -> Text {
+  var out = csv.Writer.for_programs(',', line_ending: :lf), number = 0
+  out.write_row(parse.reserved_names + design.factors.map(factor => factor.name))
+  for index, block in blocks {
+    for trial in block.trials {
+      number += 1
+      place: List<Text> = ["{participant}", "{index + 1}", "{number}"]
+      out.write_row(place + design.level_names(trial))
+    }
+  }
+
+  out.take_text()
+}
+
+pub fn Stuck.wording(self) -> Text {
+  why = match @reason {
+    :impossible_rule(rule) =>
+      "no order of its trials can keep the rule on line {rule.line}, '{rule.wording}'"
+    :impossible_together => "no order of its trials can keep all the rules"
+    :gave_up(steps) => "no legal order was found in {steps.with_noun("step", "steps")}, "
+      + "though there may be one. Try a higher --max-steps, or change the rules"
+  }
+
+  "participant {@participant}, block {@block}: {why}"
+}
