@@ -75,11 +75,40 @@ test "a list depends on the seed and the participant, and not on how many there 
   })
 }
 
+test "build writes the balance table and each participant's place" with scenarios {
+  with_design("between g: p, q\nwithin w: a, b\nwithin c: x, y\nrotate w over c\nrepeat 3", () => {
+    _ = run_command("build d --seed 7 --out o")
+    expect saved("o/participants.csv")
+      == "participant,group,item_list,block_order\n1,p,1,1\n2,q,1,1\n3,p,2,1\n4,q,2,1\n"
+    expect saved("o/balance.txt") == """
+      Seed: 7
+      Participants: 4
+      Full rotation: 4 participants (2 groups x 2 item lists x 1 block order)
+
+      Trials in each condition
+      g  c  participants  each has  in all
+      p  x             2         3       6
+      p  y             2         3       6
+      q  x             2         3       6
+      q  y             2         3       6
+
+      Trials of each item in each of its conditions
+      g  w  x  y
+      p  a  3  3
+      p  b  3  3
+      q  a  3  3
+      q  b  3  3
+
+      """
+  })
+}
+
 test "part of a rotation gets a warning" with scenarios {
   with_design(stroop, () => {
     result = run_command("build d --seed 1 --out o --participants 13")
     expect result.exit_code == 0
     expect result.stderr.starts_with("Warning: the last rotation has only 1 of its 12 participants")
+    expect saved("o/balance.txt").contains(result.stderr)
   })
 }
 

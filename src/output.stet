@@ -1,8 +1,11 @@
 // Writes a study's folder, which appears whole or not at all.
+import csv
 import file_trees { TreeWriter }
 import system
+import ./balance { Balance }
 import ./plan { Plan }
 import ./session
+import ./summary
 import ./tokens { Count }
 
 pub data Request { participants: Count, seed: Int, max_steps: Count }
@@ -17,8 +20,10 @@ pub fn write(folder: Path, source: Str, plan: Plan, request: Request) {
   }
 
   file_trees.save_tree_with(folder, options, (edit tree) => {
+    var balance = Balance()
     for participant in 1..=request.participants {
       blocks = session.make(plan, participant, request.seed, request.max_steps)
+      balance.add(plan.design, blocks)
       add(
         edit tree,
         session.file_name(participant),
@@ -26,8 +31,30 @@ pub fn write(folder: Path, source: Str, plan: Plan, request: Request) {
       )
     }
 
+    add(edit tree, "balance.txt", heading(plan, request) + balance.tables(plan.design))
+    add(edit tree, "participants.csv", roster(plan, request.participants))
     add(edit tree, "design.txt", source)
   })
 }
 
 fn add(edit tree: TreeWriter, name: Str, text: Str) { tree.add_file(name, put => put(text)) }
+
+fn heading(plan: Plan, request: Request) -> Text {
+  var text =
+    "Seed: {request.seed}\nParticipants: {request.participants}\n" + summary.rotation_line(plan)
+  if summary.shortfall(plan, request.participants) is some(warning) { text += "{warning}\n" }
+  text
+}
+
+// Each participant's place in the rotation, which an analysis may need.
+fn roster(plan: Plan, participants: Count) -> Text {
+  var out = csv.Writer.for_programs(',', line_ending: :lf)
+  out.write_row(["participant", "group", "item_list", "block_order"])
+  for participant in 1..=participants {
+    seat = plan.seat(participant)
+    group = plan.design.level_names(plan.groups[seat.group].levels).join("/")
+    out.write_row(["{participant}", group, "{seat.item_list + 1}", "{seat.block_order + 1}"])
+  }
+
+  out.take_text()
+}
