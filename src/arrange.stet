@@ -5,6 +5,7 @@ import ./cards { Card }
 import ./design { Combination }
 import ./repair
 import ./rules { Rule, is_legal }
+import ./stir { stir }
 import ./stock { Stock }
 import ./tokens { Count }
 
@@ -33,7 +34,7 @@ pub fn arrange(
     rng.shuffle(edit order)
   } else {
     search(edit order, rules, edit rng, max_steps)
-    repair.stir(edit order, rules, edit rng)
+    stir(edit order, rules, edit rng)
   }
 
   arranged = order.map(card => card.trial)

@@ -66,3 +66,21 @@ test "rare trials aren't pushed to one end of a block" {
 
   expect 1950 <= early <= 2050
 }
+
+// An average legal order has 50 deviants in its first half, and about 45 gaps of 4 or 5 standards.
+test "an oddball sequence has varied gaps, and no trend in them" {
+  puzzle = from_design("""
+    within tone: standard*400, deviant*100
+    at least 3 between trials with tone = deviant
+    at most 6 in a row with tone = standard
+    """)
+  var early = 0, middling = 0
+  for seed in 0..20 {
+    order = solve(puzzle, seed)
+    early += order[..250].count(trial => trial[0] == 1)
+    middling += order.split_where(trial => trial[0] == 1).filter(gap => gap.size is 4 | 5).size
+  }
+
+  expect 970 <= early <= 1030
+  expect 780 <= middling <= 980
+}

@@ -6,7 +6,6 @@ import ./rules { Rule }
 
 const tries_for_each_card = 8
 const odds_against_a_worse_swap = 500  // An occasional one gets the search out of a dead end.
-const stirs_for_each_card = 30
 
 // Returns whether it reached a legal order. Each look at a card takes a step.
 pub fn repair(edit order: List<Card>, rules: [Rule], edit rng: Rng, steps: Int) -> Bool {
@@ -38,17 +37,4 @@ fn try_swap(edit order: List<Card>, at: Int, rules: [Rule], edit rng: Rng) {
   order.swap(at, other)
   after = conflicts(order, at, rules) + conflicts(order, other, rules)
   if after > before and rng.below(odds_against_a_worse_swap) != 0 { order.swap(at, other) }
-}
-
-// Makes random swaps that keep a legal order legal. This wears away the habits of the search that
-// found it, such as leaving the commonest trials till last, which a participant could learn.
-pub fn stir(edit order: List<Card>, rules: [Rule], edit rng: Rng) {
-  claim is_permutation(order, old order)
-
-  for _ in 0..stirs_for_each_card * order.size {
-    a = rng.below(order.size)
-    b = rng.below(order.size)
-    order.swap(a, b)
-    if conflicts(order, a, rules) > 0 or conflicts(order, b, rules) > 0 { order.swap(a, b) }
-  }
 }

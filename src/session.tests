@@ -129,5 +129,5 @@ test "each block has its own levels, and comes in each position equally" (drawn:
 test "a seed's list stays the same" {
   plan = Plan(parse.parse("within c: r, g, b\nrepeat 4\nat most 1 in a row with same c"))
   trials = make(plan, 3, 2027, 100_000)[0].trials
-  expect trials.flat_map(trial => plan.design.level_names(trial)).join("") == "rbgbrgrgbrbg"
+  expect trials.flat_map(trial => plan.design.level_names(trial)).join("") == "brbrgbgrgbrg"
 }
