@@ -33,6 +33,12 @@ test "check gives a range if the groups differ" with scenarios {
   })
 }
 
+test "check counts more trials than would fit in memory" with scenarios {
+  with_design("within w: a, b\nrepeat 1000000\nrounds 1000000", () => {
+    expect run_command("check d").stdout.ends_with("participant: 2000000000000\n")
+  })
+}
+
 test "a design that can't be read" with scenarios {
   with_design("within a: x\nblocks by b", () => {
     expect run_command("check d") == refused(2, "line 2: no factor named 'b' has been declared")

@@ -92,6 +92,16 @@ pub fn Plan.blocks(self, seat: Seat) -> List<Block> {
   })
 }
 
+// How many blocks and trials a participant has. It doesn't list them, so that a mistyped count can
+// be seen before it fills the memory.
+pub fn Plan.workload(self, group: Group, item_list: Size) -> (Int, Int) {
+  written = cells_by_block(@design, group, item_list)
+  (
+    @design.rounds * written.size,
+    @design.rounds * written.sum(((_, cells)) => crossing.total(cells)),
+  )
+}
+
 // The blocks come in the order in which the design lists their levels, whatever the item list.
 fn cells_by_block(
   design: Design,

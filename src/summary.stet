@@ -1,5 +1,5 @@
 // Describes the size of a design, so that the experimenter knows how many people to recruit.
-import ./plan { Plan, Seat }
+import ./plan { Plan }
 
 // The least and the most of some counts.
 pub data Spread { least: Int, most: Int }
@@ -25,11 +25,11 @@ pub fn rotation_line(plan: Plan) -> Text {
 
 pub fn describe(plan: Plan) -> Text {
   var block_counts: Spread? = none, trial_counts: Spread? = none
-  for group in 0..plan.groups.size {
+  for group in plan.groups {
     for item_list in 0..plan.item_lists {
-      blocks = plan.blocks(Seat { group, item_list, block_order: 0 })
-      block_counts = widen(block_counts, blocks.size)
-      trial_counts = widen(trial_counts, blocks.sum(block => block.trials.size))
+      (blocks, trials) = plan.workload(group, item_list)
+      block_counts = widen(block_counts, blocks)
+      trial_counts = widen(trial_counts, trials)
     }
   }
 
