@@ -3,7 +3,7 @@
 // The cyclic square of this size, which repeats without end in both directions.
 pub fn cyclic(row: Size, column: Size, size: Size) -> Size {
   require size >= 1
-  claim result == (row + column) % size
+  claim result == (row + column) % size  // This ties it to `visits`.
 
   (row + column) % size
 }
