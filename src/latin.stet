@@ -29,13 +29,5 @@ proof fn visits_so_far(row: Int, length: Int, size: Int, symbol: Int) {
   claim visits(row, length, size, symbol)
     == (row + length + size - 1 - symbol) / size - (row + size - 1 - symbol) / size
 
-  if length > 0 {
-    visits_so_far(row, length - 1, size, symbol)
-    quotient_steps_at_symbol(row + length - 1, size, symbol)
-  }
-}
-
-proof fn quotient_steps_at_symbol(at: Int, size: Int, symbol: Int) {
-  require at >= 0, 0 <= symbol < size
-  claim (at + size - symbol) / size == (at + size - 1 - symbol) / size + Int(at % size == symbol)
+  if length > 0 { visits_so_far(row, length - 1, size, symbol) }
 }
