@@ -16,3 +16,22 @@
 5. The same design and seed give a participant the same list, however many others I ask for.
 6. The balance table shows what's really in the lists.
 7. I get all of my lists or none of them, and lists that I already have are never overwritten.
+
+## Other rules
+- Participants go to the groups in turn, not at random. A group of weight 2 takes two in a row.
+- The seed decides only the order of trials within blocks. In the first item list, items go to the
+  conditions in the order they're written.
+- A design has at most one `rotate` line. Items that can't fill their conditions evenly, or that
+  differ in their number of trials within one list, are refused and never dropped or padded.
+- What's nested in an item, such as its right answer, is balanced against the conditions only over a
+  rotation. To balance it for each participant, nest the items in it instead.
+- Nesting doesn't even out the parent's levels: a list with twice the words gets twice the trials.
+- A name that's used under two parent levels is the same to a rule, but is rotated as two items.
+- Names are compared exactly, so Red isn't red. No factor may be named participant, block or trial.
+- Inside quotes, two quotes stand for one. A comment after other text needs a space after its #.
+- With several `blocks by` factors, the one that's declared first changes slowest in the written order.
+- Each round has the same block order. Which block follows which is balanced only within a round.
+- Trials are numbered through the whole list, and not from 1 in each block.
+- CSV files are UTF-8 with LF line ends, and levels are written as they are.
+- The folder that holds `--out` has to exist.
+- A design's size is limited only by memory, at about 200 MB for a participant with a million trials.
