@@ -6,6 +6,12 @@
   that's blocked by the same factor, so a rule holds within each block and starts afresh in the next.
 - May a study stop partway through a rotation? Its items can't then be balanced. The lists are
   written if `--participants` asks for it, with a warning that's repeated in the balance table.
+- What if rotating the items gives some of a group's participants more blocks than others? That can
+  happen when a design is blocked both by a rotated condition and by something nested in the item.
+  No orders can then keep rule 4, so the design is refused unless its block order is fixed.
+- Should rule 4 hold across groups that have different numbers of blocks? It can't, since a group
+  with two blocks has no third position. Such a design is accepted, and each group is balanced by
+  itself, as the balance table shows it.
 
 ## What must always hold
 1. Each of my participants gets each combination exactly as often as my design demands.

@@ -3,7 +3,7 @@ import ./crossing { Cell, cross, spell_out }
 import ./design { Combination, Design, only }
 import ./items { Pool }
 import ./latin
-import ./tokens { Count }
+import ./tokens { Count, Mistake }
 
 // The design has more trials or participants than can be counted.
 pub data TooLarge {}
@@ -34,13 +34,10 @@ pub fn Plan.new(take design: Design) -> Plan {
     for pool in group.pools { item_lists = common_multiple(item_lists, pool.period()) }
   }
 
-  // With nested factors, participants may differ in how many blocks they have.
+  // With nested factors, groups may differ in how many blocks they have.
   var block_orders: Size = 1
   for group in groups {
-    for item_list in 0..item_lists {
-      period = design.block_order.period(cells_by_block(design, group, item_list).size)
-      block_orders = common_multiple(block_orders, period)
-    }
+    block_orders = common_multiple(block_orders, orders_needed(design, group, item_lists))
   }
 
   rotation_size = product(groups.size, product(item_lists, block_orders))
@@ -53,6 +50,30 @@ fn make_groups(design: Design) -> List<Group> {
     rotation = design.rotation else return Group { levels, pools: [] }
     Group { levels, pools: items.pools(design, rotation, levels) }
   })
+}
+
+// The number of block orders that balances this group. Fails if its item lists differ in how many
+// blocks they have, since more blocks would then come first than last, whatever the orders.
+fn orders_needed(design: Design, group: Group, item_lists: Size) -> Size {
+  if design.block_order is :fixed { return 1 }
+
+  blocks = cells_by_block(design, group, 0).size
+  for item_list in 1..item_lists {
+    others = cells_by_block(design, group, item_list).size
+    if others != blocks { fail uneven_blocks(design, blocks, others) }
+  }
+
+  design.block_order.period(blocks)
+}
+
+fn uneven_blocks(design: Design, blocks: Size, others: Size) -> Mistake {
+  rotation = design.rotation else panic("only a rotation makes a second item list")
+  Mistake {
+    line: rotation.line,
+    message: "rotating '{design.factors[rotation.item].name}' gives some participants "
+      + "{blocks.with_noun("block", "blocks")} and others {others}, so no block order is balanced. "
+      + "Block by other factors, or write 'block order fixed'",
+  }
 }
 
 fn product(a: Size, b: Size) -> Size { Size.of(i128(a) * b) else fail TooLarge {} }

@@ -1,5 +1,4 @@
 import ./parse { parse }
-import ./tokens { Mistake }
 
 fn Plan.trials_of(self, participant: Count) -> List<Combination> {
   @blocks(@seat(participant)).flat_map(block => block.trials)
@@ -110,4 +109,30 @@ test "a fixed order is the one that's written for the participant's group" {
 test "there's no block for a condition that an item doesn't have" {
   plan = Plan(parse("within w: a, b\nwithin c: 1, 2\nrotate w over c\nblocks by w, c"))
   expect plan.order_of(1) == "a-1 b-2"
+}
+
+// One item list has both animals in red, and the others have one in each color.
+const uneven_kinds = """
+  within word: cat, dog, saw
+  within kind in word = cat: animal
+  within kind in word = dog: animal
+  within kind in word = saw: tool
+  within color: red*2, green
+  rotate word over color
+  blocks by kind, color
+  """
+
+test "item lists that differ in their number of blocks are refused" {
+  expect Plan(parse(uneven_kinds + each("", "\nblock order latin"))) fails Mistake {
+    line: 6,
+    message: "rotating 'word' gives some participants 2 blocks and others 3, so no block order is "
+      + "balanced. Block by other factors, or write 'block order fixed'",
+  }
+}
+
+test "in a fixed order, item lists may differ in their number of blocks" {
+  plan = Plan(parse(uneven_kinds + "\nblock order fixed"))
+  expect plan.rotation_size == 3
+  expect plan.order_of(1) == "animal-red tool-green"
+  expect plan.order_of(2) == "animal-red animal-green tool-red"
 }
