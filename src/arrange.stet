@@ -4,7 +4,7 @@ import ./backtrack
 import ./cards { Card }
 import ./design { Combination }
 import ./repair
-import ./rules { Rule, is_legal }
+import ./rules { Rule, is_legal, keeps_all }
 import ./stir { stir }
 import ./stock { Stock }
 import ./tokens { Count }
@@ -23,7 +23,7 @@ pub fn arrange(
   max_steps: Count,
 ) -> List<Combination> {
   claim if succeeds { is_permutation(result, trials) }
-  claim if succeeds { is_legal(result, rules) }
+  claim if succeeds { keeps_all(result, rules) }
 
   var order = cards.deal(trials, rules)
   if Stock(order, rules).doomed_rule([], rules) is some(index) {

@@ -1,6 +1,6 @@
 // Trials as the search sees them, with what each rule makes of them worked out beforehand.
 import ./design { Combination, only }
-import ./rules { Limit, Rule, matches }
+import ./rules { Limit, Pattern, Rule }
 
 // A rule sorts the trials into numbered classes. For a run or a gap, trials are alike if they share
 // a class other than `free`. A ban has just these four.
@@ -34,10 +34,19 @@ fn class_of(trial: Combination, limit: Limit, edit seen: Map<Combination, Int>) 
   match limit {
     :run(_, likeness) | :gap(_, likeness) => match likeness {
       :same(factors) => seen.get_or_insert(only(trial, factors), seen.size + 1)
-      :both_match(pattern) => if matches(trial, pattern) { 1 } else { free }
+      :both_match(pattern) => if fits(trial, pattern) { 1 } else { free }
     }
-    :ban(first, second) => ban_class(matches(trial, first), matches(trial, second))
+    :ban(first, second) => ban_class(fits(trial, first), fits(trial, second))
   }
+}
+
+// The check in rules.stet has its own test, so that a slip in this one can't get past it.
+fn fits(trial: Combination, pattern: Pattern) -> Bool {
+  for (factor, wanted) in pattern {
+    if trial[factor] != wanted { return false }
+  }
+
+  true
 }
 
 table ban_class(is_first: Bool, is_second: Bool) -> Int {

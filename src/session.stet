@@ -5,7 +5,7 @@ import ./arrange { NoOrder, arrange }
 import ./design { Design }
 import ./parse
 import ./plan { Block, Plan }
-import ./rules { is_legal }
+import ./rules { keeps_all }
 import ./tokens { Count }
 
 // Blocks are numbered from 1.
@@ -15,7 +15,7 @@ pub data Stuck { participant: Count, block: Int, reason: NoOrder }
 pub fn make(plan: Plan, participant: Count, seed: Int, max_steps: Count) -> List<Block> {
   claim if succeeds { is_arrangement(result, plan.blocks(plan.seat(participant))) }
   claim if succeeds {
-    every block in result { is_legal(block.trials, plan.design.rules) }
+    every block in result { keeps_all(block.trials, plan.design.rules) }
   }
 
   var rng = random.stream(seed, participant), blocks = List<Block>()
