@@ -5,13 +5,30 @@ fn solve(puzzle: Puzzle, seed: Int = 1, max_steps: Count = default_max_steps) ->
   arrange(puzzle.trials, puzzle.rules, edit rng, max_steps)
 }
 
-test "it says that no order exists just when none does" (drawn: Drawn, seed: u8) {
-  puzzle = drawn.puzzle()
-  if puzzle.has_legal_order() {
-    expect is_legal(solve(puzzle, seed), puzzle.rules)
-  } else {
-    expect solve(puzzle, seed) fails :impossible_rule(_) | :impossible_together
+fn expect_right_answer(puzzle: Puzzle, seed: Int) {
+  order = solve(puzzle, seed) catch reason {
+    expect not puzzle.has_legal_order()
+    expect reason is :impossible_rule(_) | :impossible_together
+    if reason is :impossible_rule(rule) {
+      expect puzzle.rules.has(rule)
+      expect not Puzzle { trials: puzzle.trials, rules: [rule] }.has_legal_order()
+    }
+
+    return
   }
+
+  expect puzzle.has_legal_order() and puzzle.allows(order)
+}
+
+test "it says that no order exists, or blames one rule, just when that's true" (
+  drawn: Drawn,
+  seed: u8,
+) {
+  expect_right_answer(drawn.puzzle(), seed)
+}
+
+test "every tiny block gets the right answer under every kind of rule" {
+  puzzles.for_each_tiny_puzzle(puzzle => expect_right_answer(puzzle, 1))
 }
 
 test "the three ways to have no order" {

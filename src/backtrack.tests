@@ -1,12 +1,11 @@
 import ./puzzles { Drawn, Puzzle }
-import ./rules { is_legal }
 
 fn expect_right_answer(puzzle: Puzzle) {
   var order = cards.deal(puzzle.trials, puzzle.rules)
   outcome = search(edit order, puzzle.rules, 1_000_000)
   if puzzle.has_legal_order() {
     expect outcome == :found
-    expect is_legal(order.map(card => card.trial), puzzle.rules)
+    expect puzzle.allows(order.map(card => card.trial))
   } else {
     expect outcome == :exhausted
   }
@@ -14,6 +13,10 @@ fn expect_right_answer(puzzle: Puzzle) {
 
 test "it finds an order just when trying them all does" (drawn: Drawn) {
   expect_right_answer(drawn.puzzle())
+}
+
+test "it decides every tiny block rightly" {
+  puzzles.for_each_tiny_puzzle(puzzle => expect_right_answer(puzzle))
 }
 
 test "each kind of rule is decided rightly on both sides of what's possible" {

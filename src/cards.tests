@@ -1,11 +1,10 @@
 import ./puzzles { Drawn }
-import ./rules { is_legal }
 
 test "an order has conflicts just when it isn't legal" (drawn: Drawn) {
   puzzle = drawn.puzzle()
   order = deal(puzzle.trials, puzzle.rules)
   counts = List.filled_by(order.size, at => conflicts(order, at, puzzle.rules))
-  expect counts.all(count => count == 0) == is_legal(puzzle.trials, puzzle.rules)
+  expect counts.all(count => count == 0) == puzzle.allows(puzzle.trials)
 }
 
 test "a card counts each breach that it's part of" {

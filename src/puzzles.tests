@@ -1,8 +1,8 @@
-// Small blocks with rules, for the tests of the search.
+// Small blocks with rules, and a judge of their orders, for the tests of the search.
 import ./design { Combination }
 import ./parse { parse }
 import ./plan { Plan }
-import ./rules { Likeness, Limit, Rule, is_legal }
+import ./rules { Likeness, Limit, Pattern, Rule }
 
 pub data Puzzle { trials: List<Combination>, rules: List<Rule> }
 
@@ -16,20 +16,28 @@ pub fn from_design(text: Str) -> Puzzle {
 pub type Factor = Int where 0 <= it <= 1
 pub type Level = Int where 0 <= it <= 2
 pub type Reach = Int where 1 <= it <= 3
-pub type DrawnLikeness = same(Factor) | same_in_both | with_level(Factor, Level)
+pub type DrawnPattern = one(Factor, Level) | both(Level, Level)
+pub type DrawnLikeness = same(Factor) | same_in_both | with_levels(DrawnPattern)
 
 pub type DrawnRule =
   | run(Reach, DrawnLikeness)
   | gap(Reach, DrawnLikeness)
-  | ban(Factor, Level, Factor, Level)
+  | ban(DrawnPattern, DrawnPattern)
 
 pub data Drawn { trials: List<(Level, Level)>, rules: List<DrawnRule> }
+
+fn DrawnPattern.pattern(self) -> Pattern {
+  match self {
+    :one(factor, level) => [(factor, level)]
+    :both(first, second) => [(0, first), (1, second)]
+  }
+}
 
 fn DrawnLikeness.likeness(self) -> Likeness {
   match self {
     :same(factor) => :same([factor])
     :same_in_both => :same([0, 1])
-    :with_level(factor, level) => :both_match([(factor, level)])
+    :with_levels(drawn) => :both_match(drawn.pattern())
   }
 }
 
@@ -37,8 +45,7 @@ fn DrawnRule.limit(self) -> Limit {
   match self {
     :run(most, drawn) => :run(most, drawn.likeness())
     :gap(least, drawn) => :gap(least, drawn.likeness())
-    :ban(factor, level, next_factor, next_level) =>
-      :ban([(factor, level)], [(next_factor, next_level)])
+    :ban(first, second) => :ban(first.pattern(), second.pattern())
   }
 }
 
@@ -54,15 +61,65 @@ pub fn Drawn.puzzle(self) -> Puzzle {
   }
 }
 
-// Tries every order that starts legally, with none of the search's counting.
-pub fn Puzzle.has_legal_order(self) -> Bool { can_finish([], @trials, @rules) }
+// Runs the check on every block of up to five trials of four kinds, under each of these rules.
+pub fn for_each_tiny_puzzle(check: fn(Puzzle)) {
+  patterns: List<DrawnPattern> = [:one(0, 0), :one(0, 1), :one(1, 0), :both(0, 0), :both(0, 1)]
+  var likenesses: List<DrawnLikeness> = [:same(0), :same(1), :same_in_both]
+  var rules = List<DrawnRule>()
+  for first in patterns {
+    likenesses.push(:with_levels(first))
+    for second in patterns { rules.push(:ban(first, second)) }
+  }
 
-fn can_finish(placed: [Combination], left: [Combination], rules: [Rule]) -> Bool {
-  if not is_legal(placed, rules) { return false }
+  for likeness in likenesses {
+    for reach in 1..=3 {
+      rules.extend([DrawnRule.run(reach, likeness), :gap(reach, likeness)])
+    }
+  }
+
+  kinds: List<(Level, Level)> = [(0, 0), (0, 1), (1, 0), (1, 1)]
+  for code in 0..6.pow(4) {
+    var trials = List<(Level, Level)>()
+    for at, kind in kinds { trials.grow_by(code / 6.pow(at) % 6, kind) }
+    if trials.size > 5 { continue }
+    for rule in rules { check(Drawn { trials, rules: [rule] }.puzzle()) }
+  }
+}
+
+// The rest of this file calls nothing of the program's, so that it can't share a slip with it.
+
+// Tries every order that starts legally, with none of the search's counting.
+pub fn Puzzle.has_legal_order(self) -> Bool { @can_finish([], @trials) }
+
+fn Puzzle.can_finish(self, placed: [Combination], left: [Combination]) -> Bool {
   for at, trial in left {
-    if left[..at].has(trial) { continue }
-    if can_finish(placed + [trial], left[..at] + left[at + 1..], rules) { return true }
+    if left[..at].has(trial) or not @may_come_next(placed, trial) { continue }
+    if @can_finish(placed + [trial], left[..at] + left[at + 1..]) { return true }
   }
 
   left.is_empty()
+}
+
+pub fn Puzzle.allows(self, order: [Combination]) -> Bool {
+  every at, trial in order { @may_come_next(order[..at], trial) }
+}
+
+fn Puzzle.may_come_next(self, placed: [Combination], next: Combination) -> Bool {
+  @rules.all(rule => match rule.limit {
+    :run(most, likeness) => count_alike(placed.last_items(most), next, likeness) < most
+    :gap(least, likeness) => count_alike(placed.last_items(least), next, likeness) == 0
+    :ban(first, second) =>
+      placed.last_items(1).all(last => misses(last, first) + misses(next, second) > 0)
+  })
+}
+
+fn count_alike(trials: [Combination], next: Combination, likeness: Likeness) -> Int {
+  trials.count(trial => match likeness {
+    :same(factors) => factors.map(id => trial[id]) == factors.map(id => next[id])
+    :both_match(pattern) => misses(trial, pattern) + misses(next, pattern) == 0
+  })
+}
+
+fn misses(trial: Combination, pattern: Pattern) -> Int {
+  pattern.count(((id, level)) => trial[id] != level)
 }

@@ -1,11 +1,10 @@
 import ./puzzles { Drawn }
-import ./rules { is_legal }
 
 test "a repaired order is legal" (drawn: Drawn, seed: u8) {
   puzzle = drawn.puzzle()
   var order = cards.deal(puzzle.trials, puzzle.rules), rng = random.new(seed)
   if not repair(edit order, puzzle.rules, edit rng, 200) { return }
-  expect is_legal(order.map(card => card.trial), puzzle.rules)
+  expect puzzle.allows(order.map(card => card.trial))
 }
 
 test "it mends a long block, given the steps" {

@@ -1,4 +1,5 @@
 import ./parse { parse }
+import ./puzzles { Drawn }
 
 // Each word of `order` is a trial, such as r1.
 fn allows(rule: Str, order: Str) -> Bool {
@@ -40,4 +41,9 @@ test "every rule has to be kept" {
 test "a limit can be far longer than the block" {
   expect allows("at most {Int.max_value()} in a row with same c", "r1 r1")
   expect not allows("at least {Int.max_value()} between trials with same c", "r1 g1 r1")
+}
+
+test "the check agrees with the tests' own judge" (drawn: Drawn) {
+  puzzle = drawn.puzzle()
+  expect is_legal(puzzle.trials, puzzle.rules) == puzzle.allows(puzzle.trials)
 }
