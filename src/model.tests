@@ -1,10 +1,22 @@
 // Generates designs, and works out what they demand from README.md's words. It calls nothing of the
 // program's.
 
-pub table Menu | wording: Str | x_weight: Int | y_weight: Int {
-  pair         | "x, y"       | 1             | 1
-  skewed       | "y*2, x"     | 1             | 2
-  single       | "x"          | 1             | 0
+pub const level_names: List<Text> = ["x", "y", "z"]
+
+// It has a weight for each of those names.
+pub table Menu | wording: Str | weights: [Int; 3] {
+  pair         | "x, y"       | [1, 1, 0]
+  skewed       | "y*2, x"     | [1, 2, 0]
+  single       | "x"          | [1, 0, 0]
+  triple       | "z, x, y"    | [1, 1, 1]
+  lopsided     | "x, y, z*2"  | [1, 1, 2]
+}
+
+// The forms of an item. In a doubled study, each sort gets its two trials in another way.
+pub table Sort | form: Str | doubled_mark: Str | doubled_forms: Str | doubled_trials: Str {
+  two_forms    | "0"       | ""                | "0, 1"             | "0 1"
+  heavy_form   | "1"       | ""                | "1*2"              | "1 1"
+  heavy_item   | "2"       | "*2"              | "2"                | "2 2"
 }
 
 pub type Use = crossed | rotated | between
@@ -12,14 +24,17 @@ pub type Place = Int where 0 <= it <= 2
 pub type Few = Int where 1 <= it <= 2
 pub type Order = balanced | latin | fixed
 
-// A nested factor has the first menu under its parent's x, and the second under its y.
-pub data Factor { use: Use, parent: Place?, menus: (Menu, Menu), is_blocked: Bool }
+// A nested factor has a menu for each of its parent's levels, and another has just the first.
+pub data Factor { use: Use, parent: Place?, menus: [Menu; 3], is_blocked: Bool }
 
 // The design has factors f0 to f2, then `item`, and then `form`, which is nested in that.
 pub data Study {
   factors: [Factor; 3],
   item_parent: Place?,
-  forms: Few,
+  sorts: [Sort; 3],  // The items take these in turn.
+  is_doubled: Bool,
+  is_blocked_by_item: Bool,
+  is_blocked_by_form: Bool,
   repeats: Few,
   rounds: Few,
   order: Order,
@@ -52,7 +67,32 @@ pub fn Study.made_legal(self) -> Study {
   study
 }
 
-fn Study.holds_items(self, at: Int) -> Bool {
+// The same study with one of its widest menus narrowed.
+pub fn Study.made_smaller(self) -> Study {
+  var study = self
+  for (wide, narrow) in [
+    (Menu.lopsided, Menu.triple),
+    (Menu.triple, Menu.pair),
+    (Menu.skewed, Menu.pair),
+    (Menu.pair, Menu.single),
+  ] {
+    for at in reverse 0..3 {
+      under = study.factors[at].menus.find(wide) else continue
+      study.factors[at].menus[under] = narrow
+      return study
+    }
+  }
+
+  panic("a study of single levels is small enough")
+}
+
+fn place_of(level: Text) -> Int { level_names.find(level) else panic("a level is x, y or z") }
+
+fn Factor.menu(self, levels: Levels) -> Menu {
+  @menus[if @parent is some(parent) { place_of(levels[parent]) } else { 0 }]
+}
+
+pub fn Study.holds_items(self, at: Int) -> Bool {
   var outer = @item_parent
   while outer is some(place) and place != at { outer = @factors[place].parent }
   outer is not none
@@ -63,19 +103,15 @@ pub fn Study.weight(self, levels: Levels, use: Use) -> Int {
   var product = 1
   for at, factor in @factors {
     if factor.use != use { continue }
-    is_under_y = factor.parent is some(parent) and levels[parent] == "y"
-    menu = if is_under_y { factor.menus.1 } else { factor.menus.0 }
-    product *= if levels[at] == "x" { menu.x_weight } else { menu.y_weight }
+    product *= factor.menu(levels).weights[place_of(levels[at])]
   }
 
   product
 }
 
 pub fn Study.combinations(self) -> List<Levels> {
-  every_way: List<Levels> = List.filled_by(
-    8,
-    bits => List.filled_by(3, at => "{if (bits >> at) & 1 == 0 { "x" } else { "y" }}"),
-  )
+  every_way: List<Levels> =
+    List.filled_by(27, code => List.filled_by(3, at => copy level_names[code / 3.pow(at) % 3]))
   every_way.filter(levels => Use.all.all(use => @weight(levels, use) > 0))
 }
 
@@ -105,19 +141,49 @@ pub fn Study.condition_weight(self, levels: Levels) -> Int {
   Map.of(in_pool, other => (@condition(other), @weight(other, :rotated))).values().sum()
 }
 
-// The fewest items that fill every pool's conditions evenly.
-pub fn Study.item_count(self) -> Int {
-  weights = @combinations().map(levels => @condition_weight(levels))
+// The items that go with these levels, which are the fewest that fill their pools' conditions.
+pub fn Study.items(self, levels: Levels) -> List<Text> {
+  weights = @combinations()
+    .filter(other => if @item_parent is some(at) { other[at] == levels[at] } else { true })
+    .map(other => @condition_weight(other))
   var count = 2
   while weights.any(weight => count % weight != 0) { count += 1 }
-  count
+  List.filled_by(count, item => "{item}")
 }
 
-fn Study.declaration(self, start: Str, parent: Place?, under_x: Str, under_y: Str) -> Text {
-  outer = parent else return "{start}: {under_x}\n"
-  var text = "{start} in f{outer} = x: {under_x}\n"
-  if @combinations().any(levels => levels[outer] == "y") {
-    text += "{start} in f{outer} = y: {under_y}\n"
+fn Study.sort_of(self, item: Str) -> Sort {
+  @sorts[(item.to_int() else panic("an item is a number")) % 3]
+}
+
+// Lists each of an item's forms as often as it's wanted.
+pub fn Study.forms(self, item: Str) -> List<Text> {
+  sort = @sort_of(item)
+  (if @is_doubled { sort.doubled_trials } else { sort.form }).words().map(form => "{form}")
+}
+
+// A line for each level of the parent. `menu` gets a combination that has that level.
+fn Study.declaration(self, start: Str, parent: Place?, menu: fn(Levels) -> Text) -> Text {
+  outer = parent else return "{start}: {menu(@combinations()[0])}\n"
+  @combinations()
+    .group_by(levels => copy levels[outer])
+    .map((level, own) => "{start} in f{outer} = {level}: {menu(own[0])}\n")
+    .join("")
+}
+
+fn Study.item_lines(self) -> Text {
+  var declared = Set<Text>()
+  var text = @declaration("within item", @item_parent, levels => {
+    items = @items(levels)
+    declared.extend(items)
+    items
+      .map(item => "{item}{if @is_doubled { @sort_of(item).doubled_mark } else { "" }}")
+      .join(", ")
+  })
+
+  for item in declared {
+    sort = @sort_of(item)
+    text += "within form in item = {item}: "
+      + "{if @is_doubled { sort.doubled_forms } else { sort.form }}\n"
   }
 
   text
@@ -128,22 +194,14 @@ pub fn Study.design(self) -> Text {
   var rotated = List<Text>(), blocked = List<Text>()
   for at, factor in @factors {
     role = if factor.use is :between { "between" } else { "within" }
-    text += @declaration(
-      "{role} f{at}",
-      factor.parent,
-      factor.menus.0.wording,
-      factor.menus.1.wording,
-    )
+    text += @declaration("{role} f{at}", factor.parent, levels => "{factor.menu(levels).wording}")
     if factor.use is :rotated { rotated.push("f{at}") }
     if factor.is_blocked and factor.use is not :between { blocked.push("f{at}") }
   }
 
-  items = List.filled_by(@item_count(), item => "{item}")
-  text += @declaration("within item", @item_parent, items.join(", "), items.join(", "))
-  for item in items {
-    text += "within form in item = {item}: {if @forms == 1 { "0" } else { "0, 1" }}\n"
-  }
-
+  text += @item_lines()
+  if @is_blocked_by_item { blocked.push("item") }
+  if @is_blocked_by_form { blocked.push("form") }
   if not rotated.is_empty() { text += "rotate item over {rotated.join(", ")}\n" }
   if not blocked.is_empty() { text += "blocks by {blocked.join(", ")}\n" }
   text

@@ -1,27 +1,26 @@
 // Reads the CSV of a full rotation, and compares it with what the model demands.
-import ./model { Levels, Study }
+import ./lists { Row, affordable, full_rotation }
+import ./model { Factor, Levels, Menu, Order, Sort, Study }
+import ./tokens { Mistake }
 
-data Row { block: Text, levels: Levels, item: Text, form: Text }
+const most_rows = 50_000
 
-fn full_rotation(design: Str) -> List<List<Row>> {
-  plan = Plan(parse.parse(design))
-  var lists = List<List<Row>>()
-  for participant in 1..=plan.rotation_size {
-    rows = csv.rows(to_csv(plan.design, participant, make(plan, participant, 1, 1)), ',')
-    lists.push(rows[1..].map(row => Row {
-      block: row[1],
-      levels: row[3..6],
-      item: row[6],
-      form: row[7],
-    }))
-  }
-
-  lists
+// True if some of a group's participants have more blocks than others.
+fn has_uneven_blocks(study: Study) -> Bool {
+  full_rotation(Study { ..study, order: :fixed })
+    .group_by(rows => study.group(rows[0].levels))
+    .any((_, own) => Set.of(own.map(rows => copy rows[rows.size - 1].block)).size > 1)
 }
 
-// Runs the check on each group's lists.
+// Runs the check on each group's lists. The study may be refused, but only for its uneven blocks.
 fn for_each_group(study: Study, check: fn([List<Row>], [Levels])) {
-  groups = full_rotation(study.design()).group_by(rows => study.group(rows[0].levels))
+  rotation = full_rotation(study) catch Mistake(mistake) {
+    expect mistake.message.contains("no block order is balanced")
+    expect study.order is not :fixed and has_uneven_blocks(study)
+    return
+  }
+
+  groups = rotation.group_by(rows => study.group(rows[0].levels))
   var shares = Set<Int>()
   for group, combinations in study.combinations().group_by(levels => study.group(levels)) {
     lists = groups.get(group) else panic("a group has no participants")
@@ -42,19 +41,17 @@ fn counts(rows: [Row]) -> Counts {
   found
 }
 
-fn demand(
-  study: Study,
-  combinations: [Levels],
-  item_count: Int,
-  times: fn(Levels, Text) -> Int,
-) -> Counts {
+fn items_of(study: Study, combinations: [Levels]) -> Map<Levels, List<Text>> {
+  Map.of(combinations, levels => (copy levels, study.items(levels)))
+}
+
+fn demand(study: Study, items: Map<Levels, List<Text>>, times: fn(Levels, Text) -> Int) -> Counts {
   var wanted: Counts = Map()
-  for levels in combinations {
-    for item in 0..item_count {
-      count =
-        times(levels, "{item}") * study.weight(levels, :crossed) * study.repeats * study.rounds
+  for levels, own in items {
+    for item in own {
+      count = times(levels, item) * study.weight(levels, :crossed) * study.repeats * study.rounds
       if count == 0 { continue }
-      for form in 0..study.forms { wanted[(levels, "{item}", "{form}")] = count }
+      for form in study.forms(item) { wanted.get_or_insert((levels, item, form), 0) += count }
     }
   }
 
@@ -62,25 +59,24 @@ fn demand(
 }
 
 test "a list has each item in one condition, as often as the design demands" (drawn: Study) {
-  study = drawn.made_legal()
-  item_count = study.item_count()
+  study = affordable(drawn, most_rows)
   for_each_group(study, (lists, combinations) => {
+    items = items_of(study, combinations)
     shares = combinations.map(
-      levels => item_count * study.weight(levels, :rotated) / study.condition_weight(levels)
+      levels => study.items(levels).size * study.weight(levels, :rotated)
+        / study.condition_weight(levels)
     )
     for rows in lists {
       assigned =
         Map.of(rows, row => ((study.pool(row.levels), copy row.item), study.condition(row.levels)))
       for at, levels in combinations {
-        expect assigned.count(
-          (item, own) => item.0 == study.pool(levels) and own == study.condition(levels)
-        ) == shares[at]
+        (pool, condition) = (study.pool(levels), study.condition(levels))
+        expect assigned.count((item, own) => item.0 == pool and own == condition) == shares[at]
       }
 
       expect counts(rows) == demand(
         study,
-        combinations,
-        item_count,
+        items,
         (levels, item) => Int(
           assigned.get((study.pool(levels), copy item)) is some(own)
             and own == study.condition(levels)
@@ -91,37 +87,86 @@ test "a list has each item in one condition, as often as the design demands" (dr
 }
 
 test "over a full rotation, each item is in each of its conditions equally" (drawn: Study) {
-  study = drawn.made_legal()
+  study = affordable(drawn, most_rows)
   for_each_group(study, (lists, combinations) => {
     expect counts(lists.flat_map(rows => rows)) == demand(
       study,
-      combinations,
-      study.item_count(),
+      items_of(study, combinations),
       (levels, _) => lists.size * study.weight(levels, :rotated) / study.condition_weight(levels),
     )
   })
 }
 
-test "each block has its own levels, and comes in each position equally" (drawn: Study) {
-  study = drawn.made_legal()
-  for_each_group(study, (lists, combinations) => {
-    kinds = Set.of(combinations.map(levels => study.part(levels, factor => factor.is_blocked)))
-    var positions = Map<(Text, Int), Int>()
-    for rows in lists {
-      var blocks =
-        rows.map(row => (copy row.block, study.part(row.levels, factor => factor.is_blocked)))
-      blocks.dedup()
-      expect blocks.map(block => block.0)
-        == List.filled_by(kinds.size * study.rounds, at => "{at + 1}")
-      for round in blocks.chunks(kinds.size) {
-        expect Set.of(round.map(block => copy block.1)) == kinds
-      }
+// The kinds of a list's blocks in its first round, once it's known that each round has the same.
+fn order_of_blocks(study: Study, rows: [Row]) -> List<Text> {
+  var blocks = rows.map(row => (copy row.block, row.block_kind(study)))
+  blocks.dedup()
+  kinds = Set.of(blocks.map(block => copy block.1)).keys()
+  expect blocks.map(block => block.0) == List.filled_by(kinds.size * study.rounds, at => "{at + 1}")
+  for round in blocks.chunks(kinds.size) { expect round.map(block => copy block.1) == kinds }
+  kinds
+}
 
-      for at, block in blocks { positions.increment((block.1, at)) }
+fn expect_balanced_blocks(study: Study) {
+  for_each_group(study, (lists, combinations) => {
+    wanted = Set.of(combinations.map(levels => study.part(levels, factor => factor.is_blocked)))
+    for rows in lists {
+      expect Set.of(rows.map(row => study.part(row.levels, factor => factor.is_blocked))) == wanted
     }
 
-    choices = if study.order is :fixed { 1 } else { kinds.size }
-    expect positions.all((_, count) => count * choices == lists.size)
+    orders = lists.map(rows => order_of_blocks(study, rows))
+    if study.order is not :fixed { expect_equal_positions(orders) }
+    for _, alike in orders.group_by(order => order.sorted()) {
+      if study.order is :fixed { expect Set.of(alike).size == 1 }
+      if study.order is :balanced { expect_equal_neighbors(alike) }
+    }
+  })
+}
+
+fn expect_equal_positions(orders: [List<Text>]) {
+  longest = orders.map(order => order.size).max() else panic("a group has participants")
+  var positions = Map<Text, List<Int>>()
+  for order in orders {
+    for at, kind in order {
+      positions.get_or_insert(kind, List.filled(longest, 0))[at] += 1
+    }
+  }
+
+  for _, times in positions { expect times == List.filled(longest, times[0]) }
+}
+
+// These orders all have the same blocks.
+fn expect_equal_neighbors(orders: [List<Text>]) {
+  var pairs = Map<(Text, Text), Int>()
+  for order in orders {
+    for at in 1..order.size { pairs.increment((order[at - 1], order[at])) }
+  }
+
+  expect pairs.all((_, times) => times * orders[0].size == orders.size)
+}
+
+test "each block has its own levels, and comes in each position equally" (drawn: Study) {
+  expect_balanced_blocks(affordable(drawn, most_rows))
+}
+
+// Here the item lists can differ in their blocks, which few generated studies do.
+test "blocks by a condition and by what's nested in the items are balanced, or refused" {
+  menu = each(Menu.all)
+  unused = Factor { use: :crossed, parent: none, menus: [:single; 3], is_blocked: false }
+  expect_balanced_blocks(Study {
+    factors: [
+      Factor { use: :rotated, parent: none, menus: [menu; 3], is_blocked: true },
+      unused,
+      unused,
+    ],
+    item_parent: none,
+    sorts: [:two_forms, each(Sort.all), each(Sort.all)],
+    is_doubled: each(false, true),
+    is_blocked_by_item: false,
+    is_blocked_by_form: true,
+    repeats: 1,
+    rounds: 1,
+    order: each(Order.all),
   })
 }
 
