@@ -37,11 +37,13 @@ pub fn affordable(drawn: Study, most_rows: Int) -> Study {
   study
 }
 
-fn rows_needed(study: Study) -> Int {
-  plan = Plan(parse(study.design())) catch _ {
-    if study.order is :fixed { panic("a generated design was refused") }
-    return rows_needed(Study { ..study, order: :fixed })
-  }
+// Fixes the block order of a study that would be refused for its uneven blocks.
+pub fn accepted(study: Study) -> Study {
+  _ = Plan(parse(study.design())) catch _ { return Study { ..study, order: :fixed } }
+  study
+}
 
+fn rows_needed(study: Study) -> Int {
+  plan = Plan(parse(accepted(study).design()))
   plan.rotation_size / plan.groups.size * plan.groups.sum(group => plan.workload(group, 0).1)
 }

@@ -1,7 +1,8 @@
 // Reads the CSV of a full rotation, and compares it with what the model demands.
-import ./lists { Row, affordable, full_rotation }
+import ./lists { Row, accepted, affordable, full_rotation, read_rows }
 import ./model { Factor, Levels, Menu, Order, Sort, Study }
 import ./tokens { Mistake }
+import ./written_rules { Rule, can_finish }
 
 const most_rows = 50_000
 
@@ -168,6 +169,41 @@ test "blocks by a condition and by what's nested in the items are balanced, or r
     rounds: 1,
     order: each(Order.all),
   })
+}
+
+fn list_of(design: Str, participant: Count, seed: Int) -> List<Row> {
+  plan = Plan(parse.parse(design))
+  read_rows(to_csv(plan.design, participant, make(plan, participant, seed, 20_000)))
+}
+
+// If the rules can't be kept, it goes on to try fewer of them.
+fn expect_rules_kept(study: Study, rules: [Rule], participant: Count, seed: Int) {
+  free = list_of(study.design(), participant, seed)
+  blocks = free.group_by(row => copy row.block)
+  design = study.design() + rules.map(rule => rule.wording(free)).join("\n")
+  rows = list_of(design, participant, seed) catch Stuck(stuck) {
+    expect stuck.participant == participant
+    block = blocks.get("{stuck.block}") else panic("the block that's blamed doesn't exist")
+    if block.size <= 6 { expect not can_finish([], block, rules, free) }
+    return expect_rules_kept(study, rules[1..], participant, seed)
+  }
+
+  expect rows.map(row => copy row.block) == free.map(row => copy row.block)
+  for number, block in rows.group_by(row => copy row.block) {
+    expect counts(block) == counts(blocks.get(number) else [])
+    for rule in rules { expect rule.allows(block, free) }
+  }
+}
+
+test "order rules are kept in every block, and change nothing but the order" (
+  drawn: Study,
+  rule: Rule,
+  more: List<Rule>,
+  earlier: u8,
+  seed: Int,
+) {
+  study = accepted(affordable(drawn, 5000))
+  expect_rules_kept(study, more.first_items(2) + [rule], Int(earlier) + 1, seed)
 }
 
 // People rely on a seed to give them their lists again, so a change to this is a breaking change.
