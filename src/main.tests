@@ -2,6 +2,9 @@
 import server/scenarios {
   CommandResult, check_all_or_nothing, check_concurrent, read_file, run_command,
 }
+import ./lists { Row, accepted, affordable, read_rows }
+import ./model { Study }
+import ./recount { read_tables, recount }
 
 const stroop: [u8] = embed "../examples/stroop.design"
 
@@ -107,6 +110,60 @@ test "build writes the balance table and each participant's place" with scenario
 
       """
   })
+}
+
+// Enough for several rotations of a small study, or for part of one of a larger.
+type Headcount = Int where 1 <= it <= 24
+
+fn saved_list(folder: Str, participant: Int) -> Text {
+  saved("{folder}/participant-{participant.zero_pad(3)}.csv")
+}
+
+// Builds the study into the folder o.
+fn with_lists(study: Study, participants: Headcount, scene: fn([List<Row>])) {
+  with_design(study.design(), () => {
+    expect run_command("build d --seed 1 --out o --participants {participants}").exit_code == 0
+    scene(List.filled_by(participants, index => read_rows(saved_list("o", index + 1))))
+  })
+}
+
+test "the balance table agrees with a recount of the saved lists" (
+  drawn: Study,
+  participants: Headcount,
+) with scenarios {
+  study = accepted(affordable(drawn, 5000))
+  with_lists(study, participants, lists => {
+    expect read_tables(saved("o/balance.txt")) == recount(study, lists)
+  })
+}
+
+test "asking for more participants changes no earlier list" (
+  drawn: Study,
+  participants: Headcount,
+  added: Headcount,
+) with scenarios {
+  with_lists(accepted(affordable(drawn, 2000)), participants, _ => {
+    _ = run_command("build d --seed 1 --out more --participants {participants + added}")
+    for number in 1..=participants { expect saved_list("more", number) == saved_list("o", number) }
+    expect saved("more/participants.csv").starts_with(saved("o/participants.csv"))
+  })
+}
+
+test "participants.csv tells item lists from block orders" with scenarios {
+  with_design(
+    "within w: a, b, c\nwithin n: 1, 2, 3\nrotate w over n\nwithin t: x, y\nblocks by t",
+    () => {
+      _ = run_command("build d --seed 1 --out o")
+      places = saved("o/participants.csv")
+      expect places.lines()[1..] == ["1,,1,1", "2,,2,2", "3,,3,1", "4,,1,2", "5,,2,1", "6,,3,2"]
+      for place in places.lines()[1..] {
+        [number, _, item_list, order] = place.split(',').list() else panic("a row has four cells")
+        list = saved("o/participant-00{number}.csv")
+        expect list.contains(",a,{item_list},")
+        expect list.lines()[1].ends_with(if order == "1" { "x" } else { "y" })
+      }
+    },
+  )
 }
 
 test "part of a rotation gets a warning" with scenarios {
