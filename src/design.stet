@@ -1,5 +1,6 @@
 // What the experimenter asked for, with every name resolved to a number.
 import ./block_order { BlockOrder }
+import ./demand { is_open, offered }
 import ./rules { Rule }
 import ./tokens { Count }
 
@@ -37,10 +38,18 @@ pub data Design {
   rules: List<Rule> = [],
 }
 
-// The combination has to have a level for this factor's parent.
-pub fn Factor.choices_in(self, combination: Combination) -> [Choice] {
-  under = if @parent is some(parent) { combination[parent] } else { none }
-  @choices.get(under) else panic("a nested factor has levels under each level of its parent")
+// The combination has to have a level for this factor's parent, and none yet for the factor.
+pub fn Design.choices_in(self, combination: Combination, id: FactorId) -> [Choice] {
+  require combination[id] is none
+  claim is_open(self, combination, id) and result == offered(self, combination, id)
+
+  factor = @factors[id]
+  var under: LevelId? = none
+  if factor.parent is some(parent) {
+    under = combination[parent] else panic("a parent is chosen before what's nested in it")
+  }
+
+  factor.choices.get(under) else panic("a nested factor has levels under each level of its parent")
 }
 
 pub fn Design.factors_where(self, is_wanted: fn(FactorId) -> Bool) -> List<FactorId> {

@@ -31,7 +31,7 @@ fn check_pool(design: Design, rotation: Rotation, outer: Combination, period: In
   factor = design.factors[rotation.item]
   names = design.level_names(outer)
   place = if factor.parent is none { "" } else { " in {names.join(" / ")}" }
-  item_count = factor.choices_in(outer).size
+  item_count = design.choices_in(outer, rotation.item).size
   if item_count % period != 0 {
     fail Mistake {
       line: rotation.line,
@@ -53,7 +53,7 @@ fn check_pool(design: Design, rotation: Rotation, outer: Combination, period: In
 // Pairs each item with the one condition that it has in this item list.
 pub fn Pool.deal(self, design: Design, rotation: Rotation, item_list: Size) -> List<Cell> {
   var cells = List<Cell>()
-  for position, item in design.factors[rotation.item].choices_in(@outer.combination) {
+  for position, item in design.choices_in(@outer.combination, rotation.item) {
     var combination = @conditions[latin.cyclic(item_list, position, @conditions.size)]
     combination[rotation.item] = item.level
     cells.push(Cell { combination, count: @outer.count * item.weight })

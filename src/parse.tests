@@ -12,9 +12,9 @@ test "crossed, nested and weighted factors" {
     repeat 5
     """)
   expect design.factors.map(factor => factor.role) == [:between, :within, :within]
-  expect design.factors[1].choices_in(design.blank()).map(choice => choice.weight) == [3, 1]
+  expect design.choices_in(design.blank(), 1).map(choice => choice.weight) == [3, 1]
   expect design.factors[2].levels == ["100", "200", "400"]
-  expect design.factors[2].choices_in([none, 1, none]).map(choice => choice.level) == [1, 2]
+  expect design.choices_in([none, 1, none], 2).map(choice => choice.level) == [1, 2]
   expect design.repeats == 5
 }
 

@@ -1,5 +1,5 @@
 // Decides which trials each participant gets. Nothing here is random.
-import ./crossing { Cell, cross, spell_out }
+import ./crossing { Cell, complete, cross, spell_out }
 import ./design { Combination, Design, only }
 import ./items { Pool }
 import ./latin
@@ -154,8 +154,5 @@ fn cells_for(design: Design, group: Group, item_list: Size) -> List<Cell> {
     none => [Cell { combination: group.levels }]
   }
 
-  dealt.flat_map(cell => {
-    remaining = design.factors_where(id => cell.combination[id] is none)
-    cross(design, Cell { ..cell, count: cell.count * design.repeats }, remaining)
-  })
+  dealt.flat_map(cell => complete(design, Cell { ..cell, count: cell.count * design.repeats }))
 }
