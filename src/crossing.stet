@@ -115,6 +115,16 @@ pub fn total(cells: [Cell]) -> Int { cells.sum(cell => cell.count) }
 // Lists each cell's combination as many times as it's wanted.
 pub fn spell_out(cells: [Cell]) -> List<Combination> {
   claim every wanted: Combination { result.count_of(wanted) == listed(cells, wanted) }
+  claim result.size == cells.sum(cell => cell.count)
+  claim every combination in result {
+    any cell in cells { cell.combination == combination }
+  }
+
+  claim every design: Design {
+    every trial: Combination {
+      result.sum(combination => demand(design, combination, trial)) == owed(design, cells, trial)
+    }
+  }
 
   var combinations = List<Combination>()
   for cell in cells {

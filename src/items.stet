@@ -1,33 +1,83 @@
 // Rotates items through conditions, so that a participant meets each item in just one of them.
-import ./crossing { Cell, cross, spell_out, total }
-import ./design { Combination, Design, Rotation }
+part proofs/items
+
+import ./crossing { Cell, cross, extends, owed, spell_out, total }
+import ./demand { choosing_keeps_demand, demand, is_open, offered }
+import ./design { Choice, Combination, Design, FactorId, LevelId, Rotation }
 import ./latin
 import ./tokens { Mistake }
 
 // The items that share all the levels that they're nested in. Each pool is rotated by itself, so
 // that the conditions are also crossed with those levels.
 pub type Pool {
-  outer: Cell,
+  pub readonly outer: Cell,
+  pub readonly factor: FactorId,  // The one whose levels are the items.
+  pub readonly items: List<Choice>,
   // Each extends `outer`, and is listed as often as its weight says.
-  conditions: List<Combination>,
+  pub readonly conditions: List<Combination>,
 }
+  claim @conditions.size >= 1 and @items.size % @conditions.size == 0
+  claim every condition in @conditions { 0 <= @factor < condition.size }
 
 // The number of item lists after which each item has been in every condition.
 pub fn Pool.period(self) -> Size { @conditions.size }
 
+// The pool has the design's own items, and its conditions are in the design's proportions.
+pub spec fn Pool.follows(self, design: Design) -> Bool {
+  every condition in @conditions {
+    is_open(design, condition, @factor) and offered(design, condition, @factor) == @items
+  }
+    and every trial: Combination {
+      @conditions.sum(condition => demand(design, condition, trial))
+        == demand(design, @outer.combination, trial)
+    }
+}
+
 // Fails if some pool's items can't give a participant every condition in its due proportion.
 pub fn pools(design: Design, rotation: Rotation, group: Combination) -> List<Pool> {
+  claim if succeeds {
+    every pool in result { pool.follows(design) }
+  }
+
+  claim if succeeds {
+    every trial: Combination {
+      result.sum(pool => pool.outer.count * demand(design, pool.outer.combination, trial))
+        == demand(design, group, trial)
+    }
+  }
+
   ancestors = design.factors_where(
     id => design.is_nested_in(rotation.item, id) and design.factors[id].role is :within
   )
-  cross(design, Cell { combination: group }, ancestors).map(outer => {
-    conditions = cross(design, Cell { combination: outer.combination }, rotation.over)
-    check_pool(design, rotation, outer.combination, total(conditions))
-    Pool { outer, conditions: spell_out(conditions) }
-  })
+  cross(design, Cell { combination: group }, ancestors).map(outer => Pool(design, rotation, outer))
+}
+
+fn Pool.new(design: Design, rotation: Rotation, outer: Cell) -> Pool {
+  require not rotation.over.has(rotation.item)
+  claim if succeeds {
+    result.outer == outer and result.factor == rotation.item and result.follows(design)
+  }
+
+  claim if succeeds {
+    every condition in result.conditions { extends(condition, outer.combination, rotation.over) }
+  }
+
+  cells = cross(design, Cell { combination: outer.combination }, rotation.over)
+  items = design.choices_in(outer.combination, rotation.item)
+  check_pool(design, rotation, outer.combination, total(cells))
+  conditions = spell_out(cells)
+  prove every trial: Combination {
+    conditions.sum(condition => demand(design, condition, trial)) == owed(design, cells, trial)
+  }
+
+  Pool { outer, factor: rotation.item, items, conditions }
 }
 
 fn check_pool(design: Design, rotation: Rotation, outer: Combination, period: Int) {
+  claim if succeeds {
+    period != 0 and offered(design, outer, rotation.item).size % period == 0
+  }
+
   factor = design.factors[rotation.item]
   names = design.level_names(outer)
   place = if factor.parent is none { "" } else { " in {names.join(" / ")}" }
@@ -51,13 +101,53 @@ fn check_pool(design: Design, rotation: Rotation, outer: Combination, period: In
 }
 
 // Pairs each item with the one condition that it has in this item list.
-pub fn Pool.deal(self, design: Design, rotation: Rotation, item_list: Size) -> List<Cell> {
+pub fn Pool.deal(self, item_list: Size) -> List<Cell> {
+  claim result.size == @items.size
+  claim every position, cell in result {
+    cell.combination == @paired(position, @condition_of(position, item_list))
+      and cell.count == @outer.count * @items[position].weight
+  }
+
   var cells = List<Cell>()
-  for position, item in design.choices_in(@outer.combination, rotation.item) {
+  for position, item in @items {
     var combination = @conditions[latin.cyclic(item_list, position, @conditions.size)]
-    combination[rotation.item] = item.level
+    combination[@factor] = item.level
     cells.push(Cell { combination, count: @outer.count * item.weight })
   }
 
   cells
+}
+
+// The condition that an item list gives to the item at this position.
+pub spec fn Pool.condition_of(self, position: Int, item_list: Int) -> [LevelId?] {
+  @conditions.get((item_list + position) % @conditions.size) else []
+}
+
+spec fn Pool.paired(self, position: Int, condition: [LevelId?]) -> [LevelId?] {
+  item = @items.get(position) else return []
+  if 0 <= @factor < condition.size { condition.with_item_at(@factor, item.level) } else { [] }
+}
+
+// Each participant has a pool's items shared out among its conditions by their weights.
+pub proof fn a_list_fills_every_condition(pool: Pool, item_list: Size, condition: Combination) {
+  claim range_list(0, pool.items.size)
+      .count(position => pool.condition_of(position, item_list) == condition)
+    == pool.items.size / pool.conditions.size * pool.conditions.count_of(condition)
+
+  count_along_laps(pool, item_list, pool.items.size, condition)
+}
+
+// Over whole laps of the item lists, each item is in each condition as often as its weight says.
+pub proof fn an_item_meets_every_condition(
+  pool: Pool,
+  position: Size,
+  item_lists: Size,
+  condition: Combination,
+) {
+  require item_lists % pool.conditions.size == 0
+  claim range_list(0, item_lists)
+      .count(item_list => pool.condition_of(position, item_list) == condition)
+    == item_lists / pool.conditions.size * pool.conditions.count_of(condition)
+
+  count_along_laps(pool, position, item_lists, condition)
 }

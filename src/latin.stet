@@ -24,6 +24,41 @@ pub proof fn whole_laps_visit_equally(row: Int, laps: Int, size: Int, symbol: In
   visits_so_far(row, laps * size, size, symbol)
 }
 
+// So whatever is added up along whole laps, each symbol gives its share once in each.
+pub proof fn sum_along_laps(row: Int, length: Int, size: Int, share: fn(Int) -> Int) {
+  require row >= 0, length >= 0, size >= 1, length % size == 0
+  claim range_list(0, length).sum(place => share((row + place) % size))
+    == length / size * range_list(0, size).sum(share)
+
+  symbols = range_list(0, size)
+  sum_by_visits(row, length, size, share)
+  prove every symbol in symbols { visits(row, length, size, symbol) == length / size } by {
+    whole_laps_visit_equally(row, length / size, size, symbol)
+  }
+
+  sum_scaled(
+    symbols,
+    length / size,
+    share,
+    symbol => visits(row, length, size, symbol) * share(symbol),
+  )
+}
+
+proof fn sum_by_visits(row: Int, length: Int, size: Int, share: fn(Int) -> Int) {
+  require row >= 0, length >= 0, size >= 1
+  claim range_list(0, length).sum(place => share((row + place) % size))
+    == range_list(0, size).sum(symbol => visits(row, length, size, symbol) * share(symbol))
+
+  if length == 0 { return }
+  sum_by_visits(row, length - 1, size, share)
+  sum_differs_at(
+    range_list(0, size),
+    (row + length - 1) % size,
+    symbol => visits(row, length, size, symbol) * share(symbol),
+    symbol => visits(row, length - 1, size, symbol) * share(symbol),
+  )
+}
+
 proof fn visits_so_far(row: Int, length: Int, size: Int, symbol: Int) {
   require row >= 0, length >= 0, 0 <= symbol < size
   claim visits(row, length, size, symbol)

@@ -150,7 +150,7 @@ fn cells_by_block(
 // Every distinct trial of a participant, with its count.
 fn cells_for(design: Design, group: Group, item_list: Size) -> List<Cell> {
   dealt: List<Cell> = match design.rotation {
-    some(rotation) => group.pools.flat_map(pool => pool.deal(design, rotation, item_list))
+    some(_) => group.pools.flat_map(pool => pool.deal(item_list))
     none => [Cell { combination: group.levels }]
   }
 
