@@ -1,5 +1,6 @@
 // The orders in which participants take their blocks.
 import ./latin
+import ./sums
 
 pub type BlockOrder =
   | balanced  // a Williams square, in which each block also follows each other equally often
@@ -18,7 +19,7 @@ pub fn BlockOrder.period(self, blocks: Size) -> Int {
 // The block that comes at this position in this order. The orders repeat after their period.
 pub fn BlockOrder.block_at(self, blocks: Size, order: Size, position: Size) -> Size {
   require position < blocks
-  claim result < blocks
+  claim result < blocks and result == @entry(blocks, order, position)
 
   match self {
     :balanced => {
@@ -37,6 +38,41 @@ fn zigzag(blocks: Size, place: Size) -> Size {
   require place < blocks
 
   if place % 2 == 1 or place == 0 { (place + 1) / 2 } else { blocks - place / 2 }
+}
+
+// The same for proofs, which can't call code inside a sum. The lemmas below give it its meaning.
+pub spec fn BlockOrder.entry(self, blocks: Int, order: Int, position: Int) -> Int {
+  opaque
+  if blocks <= 0 or self is :fixed { return position }
+  (order + @column(blocks, order / blocks, position)) % blocks
+}
+
+// The column of the cyclic square that a position reads in this lap of the orders.
+spec fn BlockOrder.column(self, blocks: Int, lap: Int, position: Int) -> Int {
+  if self is not :balanced { return position }
+  place = if blocks % 2 == 1 and lap % 2 == 1 { blocks - 1 - position } else { position }
+  if place % 2 == 1 or place == 0 { (place + 1) / 2 } else { blocks - place / 2 }
+}
+
+// Whatever is added up over a participant's blocks, each block gives its share once in each round.
+pub proof fn each_round_has_every_block(
+  kind: BlockOrder,
+  blocks: Int,
+  order: Int,
+  rounds: Int,
+  share: fn(Int) -> Int,
+) {
+  require blocks >= 1, order >= 0, rounds >= 0
+  claim range_list(0, rounds * blocks)
+      .sum(number => share(kind.entry(blocks, order, number % blocks)))
+    == rounds * range_list(0, blocks).sum(share)
+
+  latin.sum_along_laps(0, rounds * blocks, blocks, at => share(kind.entry(blocks, order, at)))
+  prove every b in 0..blocks {
+    every a in 0..b { kind.entry(blocks, order, a) != kind.entry(blocks, order, b) }
+  }
+
+  sums.sum_in_any_order(blocks, at => kind.entry(blocks, order, at), share)
 }
 
 // An order has as many positions as there are blocks, so none is left out either.

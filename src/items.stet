@@ -108,6 +108,12 @@ pub fn Pool.deal(self, item_list: Size) -> List<Cell> {
       and cell.count == @outer.count * @items[position].weight
   }
 
+  claim every design: Design {
+    every trial: Combination {
+      owed(design, result, trial) == @due(design, item_list, trial)
+    }
+  }
+
   var cells = List<Cell>()
   for position, item in @items {
     var combination = @conditions[latin.cyclic(item_list, position, @conditions.size)]
@@ -116,6 +122,24 @@ pub fn Pool.deal(self, item_list: Size) -> List<Cell> {
   }
 
   cells
+}
+
+// How often this item list wants a trial, once the other factors are crossed.
+pub spec fn Pool.due(self, design: Design, item_list: Int, trial: Combination) -> Int {
+  range_list(0, @items.size)
+    .sum(position => @due_in(design, position, @condition_of(position, item_list), trial))
+}
+
+// The same for one item, if it's in this condition.
+spec fn Pool.due_in(
+  self,
+  design: Design,
+  position: Int,
+  condition: [LevelId?],
+  trial: Combination,
+) -> Int {
+  item = @items.get(position) else return 0
+  @outer.count * item.weight * demand(design, @paired(position, condition), trial)
 }
 
 // The condition that an item list gives to the item at this position.

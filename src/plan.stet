@@ -1,5 +1,7 @@
 // Decides which trials each participant gets. Nothing here is random.
-import ./crossing { Cell, complete, cross, spell_out }
+import ./block_order { each_round_has_every_block }
+import ./crossing { Cell, complete, cross, listed, owed, spell_out }
+import ./demand { demand, level_in }
 import ./design { Combination, Design, only }
 import ./items { Pool }
 import ./latin
@@ -104,13 +106,74 @@ pub proof fn no_pair_comes_twice(a: Size, b: Size, lists: Size, orders: Size) {
 // A participant's blocks, in the order in which they're run. The trials in them aren't yet
 // arranged.
 pub fn Plan.blocks(self, seat: Seat) -> List<Block> {
+  claim every trial: Combination {
+    times_in(result, trial)
+      == @design.rounds * @groups[seat.group].due(@design, seat.item_list, trial)
+  }
+
+  claim every block in result {
+    every trial in block.trials { belongs(@design, trial, block.levels) }
+  }
+
   written = cells_by_block(@design, @groups[seat.group], seat.item_list)
-  List.filled_by(@design.rounds * written.size, number => {
+  blocks = List.filled_by(@design.rounds * written.size, number => {
     position = number % written.size
     (levels, cells) =
       written[@design.block_order.block_at(written.size, seat.block_order, position)]
     Block { levels, trials: spell_out(cells) }
   })
+
+  prove every trial: Combination {
+    times_in(blocks, trial) == @design.rounds * written.sum(((_, cells)) => listed(cells, trial))
+  } by {
+    if written.size > 0 {
+      each_round_has_every_block(
+        @design.block_order,
+        written.size,
+        seat.block_order,
+        @design.rounds,
+        at => listed_at(written, at, trial),
+      )
+      prove every number, block in blocks {
+        block.trials.count_of(trial) == listed_at(
+          written,
+          @design.block_order.entry(written.size, seat.block_order, number % written.size),
+          trial,
+        )
+      }
+
+      prove times_in(blocks, trial) == range_list(0, blocks.size).sum(
+        number => listed_at(
+          written,
+          @design.block_order.entry(written.size, seat.block_order, number % written.size),
+          trial,
+        )
+      )
+      prove range_list(0, written.size).sum(at => listed_at(written, at, trial))
+        == written.sum(((_, cells)) => listed(cells, trial))
+    }
+  }
+
+  blocks
+}
+
+spec fn listed_at(written: [(Combination, List<Cell>)], at: Int, trial: Combination) -> Int {
+  (_, cells) = written.get(at) else return 0
+  listed(cells, trial)
+}
+
+pub spec fn times_in(blocks: [Block], trial: Combination) -> Int {
+  blocks.sum(block => block.trials.count_of(trial))
+}
+
+// How often each round should have a trial, for a member of this group who has this item list.
+pub spec fn Group.due(self, design: Design, item_list: Int, trial: Combination) -> Int {
+  if design.rotation is none { return design.repeats * demand(design, @levels, trial) }
+  design.repeats * @pools.sum(pool => pool.due(design, item_list, trial))
+}
+
+pub spec fn belongs(design: Design, trial: Combination, block: Combination) -> Bool {
+  every id in design.blocked_by { level_in(trial, id) == level_in(block, id) }
 }
 
 // How many blocks and trials a participant has. It doesn't list them, so that a mistyped count can
@@ -129,30 +192,78 @@ fn cells_by_block(
   group: Group,
   item_list: Size,
 ) -> List<(Combination, List<Cell>)> {
+  claim every trial: Combination {
+    result.sum(((_, cells)) => listed(cells, trial)) == group.due(design, item_list, trial)
+  }
+
+  claim every (levels, cells) in result {
+    every cell in cells { belongs(design, cell.combination, levels) }
+  }
+
   deciding = design.factors_where(
     id => design.factors[id].role is :within
       and design.blocked_by.any(blocked => blocked == id or design.is_nested_in(blocked, id))
   )
   var blocks = Map<Combination, List<Cell>>()
   for cell in cross(design, Cell { combination: group.levels }, deciding) {
+    invariant every _, cells in blocks { cells.is_empty() }
+
     blocks[only(cell.combination, design.blocked_by)] = []
   }
 
-  for cell in cells_for(design, group, item_list) {
+  all = cells_for(design, group, item_list)
+  for done, cell in all {
+    invariant every trial: Combination {
+      blocks.entry_list().sum(entry => listed(entry.value, trial)) == listed(all[..done], trial)
+    }
+
+    invariant every levels, cells in blocks {
+      every own in cells { belongs(design, own.combination, levels) }
+    }
+
     edit block =
       blocks.get(only(cell.combination, design.blocked_by)) else panic("every trial has a block")
     block.push(cell)
   }
 
-  blocks.filter_map((levels, cells) => if cells.is_empty() { none } else { (levels, cells) })
+  blocks.retain((_, cells) => not cells.is_empty())
+  blocks.map((levels, cells) => (levels, cells))
 }
 
 // Every distinct trial of a participant, with its count.
 fn cells_for(design: Design, group: Group, item_list: Size) -> List<Cell> {
-  dealt: List<Cell> = match design.rotation {
-    some(_) => group.pools.flat_map(pool => pool.deal(item_list))
-    none => [Cell { combination: group.levels }]
+  claim every trial: Combination { listed(result, trial) == group.due(design, item_list, trial) }
+
+  dealt = dealt_cells(design, group, item_list)
+  var cells = List<Cell>()
+  for done, cell in dealt {
+    invariant every trial: Combination {
+      listed(cells, trial) == design.repeats * owed(design, dealt[..done], trial)
+    }
+
+    cells.append(complete(design, Cell { ..cell, count: cell.count * design.repeats }))
   }
 
-  dealt.flat_map(cell => complete(design, Cell { ..cell, count: cell.count * design.repeats }))
+  cells
+}
+
+// What's settled for a participant before the other factors are crossed.
+fn dealt_cells(design: Design, group: Group, item_list: Size) -> List<Cell> {
+  claim every trial: Combination {
+    design.repeats * owed(design, result, trial) == group.due(design, item_list, trial)
+  }
+
+  if design.rotation is none { return [Cell { combination: group.levels }] }
+
+  var cells = List<Cell>()
+  for done, pool in group.pools {
+    invariant every trial: Combination {
+      owed(design, cells, trial)
+        == group.pools[..done].sum(earlier => earlier.due(design, item_list, trial))
+    }
+
+    cells.append(pool.deal(item_list))
+  }
+
+  cells
 }

@@ -1,0 +1,42 @@
+// Lemmas that rearrange a sum over a range, for the proofs about whole rotations.
+
+// Taking the terms in another order doesn't change their sum.
+pub proof fn sum_in_any_order(size: Int, pick: fn(Int) -> Int, term: fn(Int) -> Int) {
+  require size >= 0, every at in 0..size { 0 <= pick(at) < size }
+  require every b in 0..size {
+    every a in 0..b { pick(a) != pick(b) }
+  }
+
+  claim range_list(0, size).sum(at => term(pick(at))) == range_list(0, size).sum(term)
+
+  all = range_list(0, size)
+  pigeonhole_in_range(all, pick, 0, size)
+  prove every at in all {
+    term(pick(at)) == all.sum(place => if pick(at) == place { term(place) } else { 0 })
+  } by {
+    sum_of_one(size, pick(at), place => if pick(at) == place { term(place) } else { 0 })
+  }
+
+  prove every place in all {
+    term(place) == all.sum(at => if pick(at) == place { term(place) } else { 0 })
+  } by {
+    if all.first_where(at => pick(at) == place) is some(found) {
+      sum_of_one(size, found, at => if pick(at) == place { term(place) } else { 0 })
+    }
+  }
+
+  sum_by_rows_or_columns(
+    all,
+    all,
+    (at, place) => if pick(at) == place { term(place) } else { 0 },
+    at => term(pick(at)),
+    term,
+  )
+}
+
+pub proof fn sum_of_one(size: Int, only: Int, term: fn(Int) -> Int) {
+  require 0 <= only < size, every at in 0..size { at == only or term(at) == 0 }
+  claim range_list(0, size).sum(term) == term(only)
+
+  sum_differs_at(range_list(0, size), only, term, _ => 0)
+}
