@@ -1,10 +1,13 @@
 // Decides which trials each participant gets. Nothing here is random.
+part proofs/plan
+
 import ./block_order { each_round_has_every_block }
 import ./crossing { Cell, complete, cross, listed, owed, spell_out }
 import ./demand { demand, level_in }
 import ./design { Combination, Design, only }
 import ./items { Pool }
 import ./latin
+import ./sums
 import ./tokens { Count, Mistake }
 
 // The design has more trials or participants than can be counted.
@@ -26,21 +29,22 @@ pub type Plan {
   pub readonly block_orders: Size,
   pub readonly rotation_size: Size,  // Everything is balanced after this many participants.
 }
+  claim @groups.size >= 1 and @item_lists >= 1 and @block_orders >= 1
+  claim @rotation_size == @groups.size * @item_lists * @block_orders
+  claim every group in @groups {
+    every pool in group.pools { @item_lists % pool.conditions.size == 0 }
+  }
 
 pub fn Plan.new(take design: Design) -> Plan {
   if not crossing.is_countable(design) { fail TooLarge {} }
 
   groups = make_groups(design)
-  var item_lists: Size = 1
-  for group in groups {
-    for pool in group.pools { item_lists = common_multiple(item_lists, pool.period()) }
-  }
+  if groups.is_empty() { panic("every factor has a level") }
+
+  item_lists = common_multiple(groups.flat_map(group => group.pools.map(pool => pool.period())))
 
   // With nested factors, groups may differ in how many blocks they have.
-  var block_orders: Size = 1
-  for group in groups {
-    block_orders = common_multiple(block_orders, orders_needed(design, group, item_lists))
-  }
+  block_orders = common_multiple(groups.map(group => orders_needed(design, group, item_lists)))
 
   rotation_size = product(groups.size, product(item_lists, block_orders))
   Plan { design, groups, item_lists, block_orders, rotation_size }
@@ -80,13 +84,83 @@ fn uneven_blocks(design: Design, blocks: Size, others: Size) -> Mistake {
 
 fn product(a: Size, b: Size) -> Size { Size.of(i128(a) * b) else fail TooLarge {} }
 
-fn common_multiple(a: Size, b: Size) -> Size { product(a / a.gcd(b), b) }
+fn common_multiple(periods: [Size]) -> Size {
+  require periods.all(period => period >= 1)
+  claim if succeeds {
+    result >= 1 and every period in periods { result % period == 0 }
+  }
+
+  var multiple: Size = 1
+  for done, period in periods {
+    invariant multiple >= 1 and every earlier in periods[..done] { multiple % earlier == 0 }
+
+    missing = period / multiple.gcd(period)
+    proof grows_to_a_multiple(multiple, period, multiple.gcd(period))
+    prove every earlier in periods[..done] { multiple * missing % earlier == 0 } by {
+      stays_a_multiple(multiple, earlier, missing)
+    }
+
+    multiple = product(multiple, missing)
+  }
+
+  multiple
+}
 
 // Participants are numbered from 1. They go to the groups in turn.
 pub fn Plan.seat(self, participant: Count) -> Seat {
+  claim (result.group, result.item_list, result.block_order) == @seat_at(participant - 1)
+
+  proof rotations_repeat(participant - 1, @groups.size, @item_lists, @block_orders)
   turn = (participant - 1) % @rotation_size / @groups.size
   (item_list, block_order) = list_and_order(turn, @item_lists, @block_orders)
   Seat { group: (participant - 1) % @groups.size, item_list, block_order }
+}
+
+// The group, item list and block order of the participant who has this many before them.
+pub spec fn Plan.seat_at(self, index: Int) -> (Int, Int, Int) {
+  turn = index / @groups.size
+  (
+    index % @groups.size,
+    turn % @item_lists,
+    (turn / @item_lists + turn % @item_lists) % @block_orders,
+  )
+}
+
+// Adds up something of each participant of this group, among the first so many.
+pub spec fn Plan.sum_in_group(self, group: Int, participants: Int, term: fn(Int) -> Int) -> Int {
+  range_list(0, participants).sum(index => if @seat_at(index).0 == group { term(index) } else { 0 })
+}
+
+// In each rotation, a group has each item list in each block order just once.
+pub proof fn a_group_has_every_seat(
+  plan: Plan,
+  group: Int,
+  rotations: Int,
+  term: fn(Int) -> Int,
+  share: fn(Int, Int) -> Int,
+) {
+  require 0 <= group < plan.groups.size, rotations >= 0
+  require every index in 0..rotations * plan.rotation_size {
+    if plan.seat_at(index).0 == group {
+      term(index) == share(plan.seat_at(index).1, plan.seat_at(index).2)
+    }
+  }
+
+  claim plan.sum_in_group(group, rotations * plan.rotation_size, term)
+    == rotations * range_list(0, plan.item_lists)
+      .sum(item_list => range_list(0, plan.block_orders).sum(order => share(item_list, order)))
+
+  (groups, lists, orders) = (plan.groups.size, plan.item_lists, plan.block_orders)
+  turns = rotations * orders * lists
+  prove turns * groups == rotations * plan.rotation_size
+  sum_of_one_group(
+    groups,
+    group,
+    turns,
+    term,
+    turn => share(wrapped(turn, lists), order_at(turn, lists, orders)),
+  )
+  sum_of_turns(lists, orders, rotations, share)
 }
 
 // The item list and the block order move on together, so that neither is tied to how early a

@@ -40,3 +40,25 @@ pub proof fn sum_of_one(size: Int, only: Int, term: fn(Int) -> Int) {
 
   sum_differs_at(range_list(0, size), only, term, _ => 0)
 }
+
+// A range can be cut into rows of this width, and added up a row at a time.
+pub proof fn sum_in_rows(rows: Int, width: Int, term: fn(Int) -> Int, row_sum: fn(Int) -> Int) {
+  require rows >= 0, width >= 0
+  require every row in 0..rows {
+    row_sum(row) == range_list(0, width).sum(at => term(row * width + at))
+  }
+
+  claim range_list(0, rows * width).sum(term) == range_list(0, rows).sum(row_sum)
+
+  if rows == 0 { return }
+  sum_in_rows(rows - 1, width, term, row_sum)
+  sum_goes_on((rows - 1) * width, width, term)
+}
+
+proof fn sum_goes_on(start: Int, more: Int, term: fn(Int) -> Int) {
+  require start >= 0, more >= 0
+  claim range_list(0, start + more).sum(term)
+    == range_list(0, start).sum(term) + range_list(0, more).sum(at => term(start + at))
+
+  if more > 0 { sum_goes_on(start, more - 1, term) }
+}

@@ -1,0 +1,141 @@
+// The arithmetic of a rotation's size and its seats.
+part of plan
+
+proof fn grows_to_a_multiple(multiple: Int, period: Int, shared: Int) {
+  require multiple >= 1, period >= 1, shared >= 1, multiple % shared == 0, period % shared == 0
+  claim period / shared >= 1 and multiple * (period / shared) % period == 0
+
+  division_is_unique(multiple * (period / shared), period, multiple / shared, 0)
+}
+
+proof fn stays_a_multiple(multiple: Int, period: Int, times: Int) {
+  require multiple >= 0, period >= 1, times >= 0, multiple % period == 0
+  claim multiple * times % period == 0
+
+  division_is_unique(multiple * times, period, multiple / period * times, 0)
+}
+
+// Starting again after each rotation gives the same seats as counting on.
+proof fn rotations_repeat(index: Int, groups: Int, lists: Int, orders: Int) {
+  require index >= 0, groups >= 1, lists >= 1, orders >= 1
+
+  spec turn = index % (groups * lists * orders) / groups
+  claim turn % lists == index / groups % lists
+  claim (turn / lists + turn % lists) % orders == (index / groups / lists + turn % lists) % orders
+
+  whole = index / (groups * lists * orders)
+  skip_laps(index % (groups * lists * orders), groups, whole * lists * orders)
+  skip_laps(turn, lists, whole * orders)
+  skip_laps(turn / lists + turn % lists, orders, whole)
+}
+
+proof fn skip_laps(start: Int, size: Int, laps: Int) {
+  require start >= 0, size >= 1, laps >= 0
+  claim (start + laps * size) / size == start / size + laps
+  claim (start + laps * size) % size == start % size
+
+  division_is_unique(start + laps * size, size, start / size + laps, start % size)
+}
+
+// A closure that's given to a lemma mustn't divide by zero, whatever it captures.
+spec fn wrapped(number: Int, size: Int) -> Int {
+  if size <= 0 { 0 } else { number % size }
+}
+
+spec fn order_at(turn: Int, lists: Int, orders: Int) -> Int {
+  if lists <= 0 { 0 } else { wrapped(turn / lists + turn % lists, orders) }
+}
+
+proof fn sum_of_one_group(
+  groups: Int,
+  group: Int,
+  turns: Int,
+  term: fn(Int) -> Int,
+  in_turn: fn(Int) -> Int,
+) {
+  require 0 <= group < groups, turns >= 0
+  require every index in 0..turns * groups {
+    if index % groups == group { term(index) == in_turn(index / groups) }
+  }
+
+  claim range_list(0, turns * groups)
+      .sum(index => if index % groups == group { term(index) } else { 0 })
+    == range_list(0, turns).sum(in_turn)
+
+  prove every turn in 0..turns {
+    in_turn(turn)
+      == range_list(0, groups).sum(at => if wrapped(turn * groups + at, groups) == group {
+        term(turn * groups + at)
+      } else {
+        0
+      })
+  } by {
+    prove every at in 0..groups { (turn * groups + at) % groups == at } by {
+      index_splits(turn, at, groups)
+    }
+
+    index_splits(turn, group, groups)
+    sums.sum_of_one(groups, group, at => if wrapped(turn * groups + at, groups) == group {
+      term(turn * groups + at)
+    } else {
+      0
+    })
+  }
+
+  sums.sum_in_rows(
+    turns,
+    groups,
+    index => if wrapped(index, groups) == group { term(index) } else { 0 },
+    in_turn,
+  )
+}
+
+// Each row of turns has every item list, and the next row moves each one's block order on by one.
+proof fn sum_of_turns(lists: Int, orders: Int, rotations: Int, share: fn(Int, Int) -> Int) {
+  require lists >= 1, orders >= 1, rotations >= 0
+  claim range_list(0, rotations * orders * lists)
+      .sum(turn => share(wrapped(turn, lists), order_at(turn, lists, orders)))
+    == rotations
+      * range_list(0, lists).sum(list => range_list(0, orders).sum(order => share(list, order)))
+
+  (rows, all_lists, all_orders) = (rotations * orders, range_list(0, lists), range_list(0, orders))
+  prove every row in 0..rows {
+    all_lists.sum(list => share(list, wrapped(list + row, orders))) == all_lists.sum(
+      at => share(wrapped(row * lists + at, lists), order_at(row * lists + at, lists, orders))
+    )
+  } by {
+    prove every at in 0..lists {
+      (row * lists + at) % lists == at and (row * lists + at) / lists == row
+    } by {
+      index_splits(row, at, lists)
+    }
+  }
+
+  sums.sum_in_rows(
+    rows,
+    lists,
+    turn => share(wrapped(turn, lists), order_at(turn, lists, orders)),
+    row => all_lists.sum(list => share(list, wrapped(list + row, orders))),
+  )
+  index_splits(rotations, 0, orders)
+  prove every list in 0..lists {
+    range_list(0, rows).sum(row => share(list, wrapped(list + row, orders)))
+      == rotations * all_orders.sum(order => share(list, order))
+  } by {
+    latin.sum_along_laps(list, rows, orders, order => share(list, order))
+  }
+
+  sum_by_rows_or_columns(
+    range_list(0, rows),
+    all_lists,
+    (row, list) => share(list, wrapped(list + row, orders)),
+    row => all_lists.sum(list => share(list, wrapped(list + row, orders))),
+    list => rotations * all_orders.sum(order => share(list, order)),
+  )
+  sum_scaled(
+    all_lists,
+    rotations,
+    list => all_orders.sum(order => share(list, order)),
+    list => rotations * all_orders.sum(order => share(list, order)),
+  )
+}
