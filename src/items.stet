@@ -33,6 +33,11 @@ pub spec fn Pool.follows(self, design: Design) -> Bool {
     }
 }
 
+// How often the pool would have a trial if each of its items were in every condition.
+pub spec fn Pool.crossed(self, design: Design, trial: Combination) -> Int {
+  @outer.count * demand(design, @outer.combination, trial)
+}
+
 // Fails if some pool's items can't give a participant every condition in its due proportion.
 pub fn pools(design: Design, rotation: Rotation, group: Combination) -> List<Pool> {
   claim if succeeds {
@@ -41,8 +46,7 @@ pub fn pools(design: Design, rotation: Rotation, group: Combination) -> List<Poo
 
   claim if succeeds {
     every trial: Combination {
-      result.sum(pool => pool.outer.count * demand(design, pool.outer.combination, trial))
-        == demand(design, group, trial)
+      result.sum(pool => pool.crossed(design, trial)) == demand(design, group, trial)
     }
   }
 
@@ -174,4 +178,46 @@ pub proof fn an_item_meets_every_condition(
     == item_lists / pool.conditions.size * pool.conditions.count_of(condition)
 
   count_along_laps(pool, position, item_lists, condition)
+}
+
+// Over whole laps, a pool's trials are in the proportions that crossing it in full would give.
+pub proof fn laps_make_the_full_crossing(
+  pool: Pool,
+  design: Design,
+  item_lists: Int,
+  trial: Combination,
+) {
+  require pool.follows(design), item_lists >= 0, item_lists % pool.conditions.size == 0
+  claim range_list(0, item_lists).sum(item_list => pool.due(design, item_list, trial))
+    == item_lists / pool.conditions.size * pool.crossed(design, trial)
+
+  laps = item_lists / pool.conditions.size
+  positions = range_list(0, pool.items.size)
+  prove every position in positions {
+    range_list(0, item_lists).sum(
+      item_list => pool.due_in(design, position, pool.condition_of(position, item_list), trial)
+    ) == laps * pool.due_in_all(design, position, trial)
+  } by {
+    one_item_along_laps(pool, design, position, item_lists, trial)
+  }
+
+  sum_by_rows_or_columns(
+    range_list(0, item_lists),
+    positions,
+    (item_list, position) => pool.due_in(
+      design,
+      position,
+      pool.condition_of(position, item_list),
+      trial,
+    ),
+    item_list => pool.due(design, item_list, trial),
+    position => laps * pool.due_in_all(design, position, trial),
+  )
+  sum_scaled(
+    positions,
+    laps,
+    position => pool.due_in_all(design, position, trial),
+    position => laps * pool.due_in_all(design, position, trial),
+  )
+  all_items_in_all_conditions(pool, design, trial)
 }

@@ -34,8 +34,23 @@ pub type Plan {
   claim every group in @groups {
     every pool in group.pools { @item_lists % pool.conditions.size == 0 }
   }
+  claim every group in @groups { group.follows(@design) }
+
+// It has a level for just the between factors, and its pools divide up all of its trials.
+pub spec fn Group.follows(self, design: Design) -> Bool {
+  @levels.size == design.factors.size
+    and every id, level in @levels { (level is none) == (design.factors[id].role is :within) }
+    and every pool in @pools { pool.follows(design) }
+    and if design.rotation is not none {
+      every trial: Combination {
+        @pools.sum(pool => pool.crossed(design, trial)) == demand(design, @levels, trial)
+      }
+    }
+}
 
 pub fn Plan.new(take design: Design) -> Plan {
+  claim if succeeds { identical(result.design, old design) }
+
   if not crossing.is_countable(design) { fail TooLarge {} }
 
   groups = make_groups(design)
@@ -51,6 +66,18 @@ pub fn Plan.new(take design: Design) -> Plan {
 }
 
 fn make_groups(design: Design) -> List<Group> {
+  claim if succeeds {
+    every group in result { group.follows(design) }
+  }
+
+  // Each group is listed as often as the weights of its levels say.
+  claim if succeeds {
+    every trial: Combination {
+      result.sum(group => demand(design, group.levels, trial))
+        == demand(design, design.blank(), trial)
+    }
+  }
+
   between = design.factors_where(id => design.factors[id].role is :between)
   spell_out(cross(design, Cell { combination: design.blank() }, between)).map(levels => {
     rotation = design.rotation else return Group { levels, pools: [] }

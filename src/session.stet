@@ -2,9 +2,10 @@
 import csv
 import random
 import ./arrange { NoOrder, arrange }
-import ./design { Design }
+import ./design { Combination, Design }
 import ./parse
-import ./plan { Block, Plan }
+import ./plan { Block, Plan, times_in }
+import ./promises { is_list_for }
 import ./rules { keeps_all }
 import ./tokens { Count }
 
@@ -14,17 +15,25 @@ pub data Stuck { participant: Count, block: Int, reason: NoOrder }
 // Each participant has their own stream of random numbers, so a list doesn't depend on the others.
 pub fn make(plan: Plan, participant: Count, seed: Int, max_steps: Count) -> List<Block> {
   claim if succeeds { is_arrangement(result, plan.blocks(plan.seat(participant))) }
+  claim if succeeds { is_list_for(plan, participant - 1, result) }
   claim if succeeds {
     every block in result { keeps_all(block.trials, plan.design.rules) }
   }
 
+  planned = plan.blocks(plan.seat(participant))
   var rng = random.stream(seed, participant), blocks = List<Block>()
-  for index, block in plan.blocks(plan.seat(participant)) {
+  for index, block in planned {
     trials = arrange(block.trials, plan.design.rules, edit rng, max_steps) catch reason {
       fail Stuck { participant, block: index + 1, reason }
     }
 
     blocks.push(Block { levels: block.levels, trials })
+  }
+
+  prove every trial: Combination { times_in(blocks, trial) == times_in(planned, trial) } by {
+    prove every at, block in blocks {
+      block.trials.count_of(trial) == planned[at].trials.count_of(trial)
+    }
   }
 
   blocks

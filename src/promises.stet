@@ -1,0 +1,90 @@
+// What's proved of the participants' finished lists, for rules 1, 2 and 4 of NOTES.md. None of it
+// runs. `session.make` claims `is_list_for`, and the lemmas here draw the conclusions.
+part proofs/promises
+
+import ./demand { demand }
+import ./design { Combination, Design }
+import ./items { Pool, laps_make_the_full_crossing }
+import ./plan { Block, Plan, a_group_has_every_seat, belongs, times_in }
+
+// These are the blocks of the participant who has `index` others before them. They have each trial
+// just as often as it's due, in a block of its own levels.
+pub spec fn is_list_for(plan: Plan, index: Int, blocks: [Block]) -> Bool {
+  (place, item_list, _) = plan.seat_at(index)
+  group = plan.groups.get(place) else return false
+  every trial: Combination {
+    times_in(blocks, trial) == plan.design.rounds * group.due(plan.design, item_list, trial)
+  }
+    and every block in blocks {
+      every trial in block.trials { belongs(plan.design, trial, block.levels) }
+    }
+}
+
+pub spec fn are_whole_rotations(plan: Plan, rotations: Int, lists: [List<Block>]) -> Bool {
+  rotations >= 0
+    and lists.size == rotations * plan.rotation_size
+    and every index, blocks in lists { is_list_for(plan, index, blocks) }
+}
+
+// Over whole rotations, a group's trials are those of crossing each pool's items with all of its
+// conditions, a whole number of times. So no item is in a condition more than the weights say.
+pub proof fn items_meet_their_conditions_equally(
+  plan: Plan,
+  rotations: Int,
+  lists: [List<Block>],
+  group: Int,
+  trial: Combination,
+) {
+  require are_whole_rotations(plan, rotations, lists), 0 <= group < plan.groups.size
+  require plan.design.rotation is not none
+  claim plan.sum_in_group(group, lists.size, index => times_in(lists.get(index) else [], trial))
+    == rotations * plan.block_orders * plan.design.rounds * plan.design.repeats
+      * plan.groups[group].pools.sum(
+        pool => plan.item_lists / pool.conditions.size * pool.crossed(plan.design, trial)
+      )
+
+  (design, pools) = (plan.design, plan.groups[group].pools)
+  times = design.rounds * design.repeats
+  a_group_has_every_seat(
+    plan,
+    group,
+    rotations,
+    index => times_in(lists.get(index) else [], trial),
+    (item_list, _) => times * pools.sum(pool => pool.due(design, item_list, trial)),
+  )
+  sum_of_seats(
+    plan.item_lists,
+    plan.block_orders,
+    times,
+    item_list => pools.sum(pool => pool.due(design, item_list, trial)),
+  )
+  sum_of_pools(design, pools, plan.item_lists, trial)
+}
+
+// The same from the experimenter's side. Let `period` be the number of conditions that a trial's
+// item has, counting their weights. The group has the trial as often as if nothing were rotated,
+// over that.
+pub proof fn rotating_favors_no_trial(
+  plan: Plan,
+  rotations: Int,
+  lists: [List<Block>],
+  group: Int,
+  trial: Combination,
+  period: Int,
+) {
+  require are_whole_rotations(plan, rotations, lists), 0 <= group < plan.groups.size
+  require plan.design.rotation is not none
+  require every pool in plan.groups[group].pools {
+    pool.crossed(plan.design, trial) == 0 or pool.conditions.size == period
+  }
+
+  spec members = rotations * plan.item_lists * plan.block_orders
+  spec unrotated =
+    plan.design.rounds * plan.design.repeats * demand(plan.design, plan.groups[group].levels, trial)
+  claim period
+      * plan.sum_in_group(group, lists.size, index => times_in(lists.get(index) else [], trial))
+    == members * unrotated
+
+  items_meet_their_conditions_equally(plan, rotations, lists, group, trial)
+  pools_of_one_period(plan.design, plan.groups[group].pools, plan.item_lists, trial, period)
+}

@@ -1,0 +1,81 @@
+// The sums behind the promises.
+part of promises
+
+proof fn sum_of_seats(lists: Int, orders: Int, times: Int, share: fn(Int) -> Int) {
+  require lists >= 0, orders >= 0
+  claim range_list(0, lists).sum(list => range_list(0, orders).sum(_ => times * share(list)))
+    == orders * times * range_list(0, lists).sum(share)
+
+  prove every list in 0..lists {
+    range_list(0, orders).sum(_ => times * share(list)) == orders * times * share(list)
+  } by {
+    sum_bounds(
+      range_list(0, orders),
+      _ => times * share(list),
+      times * share(list),
+      times * share(list),
+    )
+  }
+
+  sum_scaled(
+    range_list(0, lists),
+    orders * times,
+    share,
+    list => range_list(0, orders).sum(_ => times * share(list)),
+  )
+}
+
+proof fn sum_of_pools(design: Design, pools: [Pool], item_lists: Int, trial: Combination) {
+  require item_lists >= 0
+  require every pool in pools {
+    pool.follows(design) and item_lists % pool.conditions.size == 0
+  }
+
+  claim range_list(0, item_lists)
+      .sum(item_list => pools.sum(pool => pool.due(design, item_list, trial)))
+    == pools.sum(pool => item_lists / pool.conditions.size * pool.crossed(design, trial))
+
+  prove every pool in pools {
+    range_list(0, item_lists).sum(item_list => pool.due(design, item_list, trial))
+      == item_lists / pool.conditions.size * pool.crossed(design, trial)
+  } by {
+    laps_make_the_full_crossing(pool, design, item_lists, trial)
+  }
+
+  sum_by_rows_or_columns(
+    range_list(0, item_lists),
+    pools,
+    (item_list, pool) => pool.due(design, item_list, trial),
+    item_list => pools.sum(pool => pool.due(design, item_list, trial)),
+    pool => item_lists / pool.conditions.size * pool.crossed(design, trial),
+  )
+}
+
+proof fn pools_of_one_period(
+  design: Design,
+  pools: [Pool],
+  item_lists: Int,
+  trial: Combination,
+  period: Int,
+) {
+  require item_lists >= 0, every pool in pools { item_lists % pool.conditions.size == 0 }
+  require every pool in pools {
+    pool.crossed(design, trial) == 0 or pool.conditions.size == period
+  }
+
+  claim period * pools.sum(pool => item_lists / pool.conditions.size * pool.crossed(design, trial))
+    == item_lists * pools.sum(pool => pool.crossed(design, trial))
+
+  sum_scaled(
+    pools,
+    item_lists,
+    pool => pool.crossed(design, trial),
+    pool => item_lists * pool.crossed(design, trial),
+  )
+  sum_scaled(
+    pools,
+    period,
+    pool => item_lists / pool.conditions.size * pool.crossed(design, trial),
+    pool => item_lists * pool.crossed(design, trial),
+  )
+}
