@@ -75,6 +75,50 @@ pub proof fn each_round_has_every_block(
   sums.sum_in_any_order(blocks, at => kind.entry(blocks, order, at), share)
 }
 
+// And over whole laps of the orders, each block gives its share to any position once in each lap.
+pub proof fn each_position_has_every_block(
+  kind: BlockOrder,
+  blocks: Int,
+  orders: Int,
+  position: Int,
+  share: fn(Int) -> Int,
+) {
+  require kind is not :fixed, 0 <= position < blocks, orders >= 0, orders % blocks == 0
+  claim range_list(0, orders).sum(order => share(kind.entry(blocks, order, position)))
+    == orders / blocks * range_list(0, blocks).sum(share)
+
+  (laps, whole) = (orders / blocks, range_list(0, blocks).sum(share))
+  prove every lap in 0..laps {
+    whole == range_list(0, blocks).sum(at => share(kind.entry(blocks, lap * blocks + at, position)))
+  } by {
+    one_lap_of_orders(kind, blocks, lap, position, share)
+  }
+
+  sums.sum_in_rows(laps, blocks, order => share(kind.entry(blocks, order, position)), _ => whole)
+  sum_bounds(range_list(0, laps), _ => whole, whole, whole)
+}
+
+proof fn one_lap_of_orders(
+  kind: BlockOrder,
+  blocks: Int,
+  lap: Int,
+  position: Int,
+  share: fn(Int) -> Int,
+) {
+  require kind is not :fixed, 0 <= position < blocks, lap >= 0
+  claim range_list(0, blocks).sum(at => share(kind.entry(blocks, lap * blocks + at, position)))
+    == range_list(0, blocks).sum(share)
+
+  start = lap * blocks + kind.column(blocks, lap, position)
+  prove every at in 0..blocks {
+    kind.entry(blocks, lap * blocks + at, position) == (start + at) % blocks
+  } by {
+    index_splits(lap, at, blocks)
+  }
+
+  latin.sum_along_laps(start, blocks, blocks, share)
+}
+
 // An order has as many positions as there are blocks, so none is left out either.
 pub proof fn no_block_comes_twice(kind: BlockOrder, blocks: Size, order: Size, a: Size, b: Size) {
   require a < b < blocks

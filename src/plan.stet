@@ -35,6 +35,9 @@ pub type Plan {
     every pool in group.pools { @item_lists % pool.conditions.size == 0 }
   }
   claim every group in @groups { group.follows(@design) }
+  claim if @design.block_order is not :fixed {
+    every group in @groups { group.is_balanced_by(@design, @item_lists, @block_orders) }
+  }
 
 // It has a level for just the between factors, and its pools divide up all of its trials.
 pub spec fn Group.follows(self, design: Design) -> Bool {
@@ -48,6 +51,29 @@ pub spec fn Group.follows(self, design: Design) -> Bool {
     }
 }
 
+// All of its item lists have the same number of blocks, and the orders make whole laps of those.
+pub spec fn Group.is_balanced_by(self, design: Design, item_lists: Int, block_orders: Int) -> Bool {
+  blocks = @written_blocks(design, 0).size
+  blocks >= 1
+    and block_orders % blocks == 0
+    and every item_list in 0..item_lists { @written_blocks(design, item_list).size == blocks }
+}
+
+// An item list's blocks, before they're put in a participant's order.
+pub spec fn Group.written_blocks(
+  self,
+  design: Design,
+  item_list: Int,
+) -> [(Combination, List<Cell>)] {
+  if not 0 <= item_list <= Size.largest() { return [] }
+  known_blocks(design, self, item_list) else []
+}
+
+// A spec can only call code that might panic by way of an optional.
+fn known_blocks(design: Design, group: Group, item_list: Size) -> List<(Combination, List<Cell>)>? {
+  cells_by_block(design, group, item_list)
+}
+
 pub fn Plan.new(take design: Design) -> Plan {
   claim if succeeds { identical(result.design, old design) }
 
@@ -59,7 +85,19 @@ pub fn Plan.new(take design: Design) -> Plan {
   item_lists = common_multiple(groups.flat_map(group => group.pools.map(pool => pool.period())))
 
   // With nested factors, groups may differ in how many blocks they have.
-  block_orders = common_multiple(groups.map(group => orders_needed(design, group, item_lists)))
+  periods = groups.map(group => orders_needed(design, group, item_lists))
+  block_orders = common_multiple(periods)
+  prove if design.block_order is not :fixed {
+    every group in groups { group.is_balanced_by(design, item_lists, block_orders) }
+  } by {
+    prove every at, group in groups { group.is_balanced_by(design, item_lists, block_orders) } by {
+      stays_a_multiple(
+        periods[at],
+        group.written_blocks(design, 0).size,
+        block_orders / periods[at],
+      )
+    }
+  }
 
   rotation_size = product(groups.size, product(item_lists, block_orders))
   Plan { design, groups, item_lists, block_orders, rotation_size }
@@ -88,6 +126,10 @@ fn make_groups(design: Design) -> List<Group> {
 // The number of block orders that balances this group. Fails if its item lists differ in how many
 // blocks they have, since more blocks would then come first than last, whatever the orders.
 fn orders_needed(design: Design, group: Group, item_lists: Size) -> Size {
+  claim if succeeds and result >= 1 and design.block_order is not :fixed {
+    group.is_balanced_by(design, item_lists, result)
+  }
+
   if design.block_order is :fixed { return 1 }
 
   blocks = cells_by_block(design, group, 0).size
@@ -216,6 +258,8 @@ pub fn Plan.blocks(self, seat: Seat) -> List<Block> {
     every trial in block.trials { belongs(@design, trial, block.levels) }
   }
 
+  claim @groups[seat.group].has_order(@design, seat.item_list, seat.block_order, result)
+
   written = cells_by_block(@design, @groups[seat.group], seat.item_list)
   blocks = List.filled_by(@design.rounds * written.size, number => {
     position = number % written.size
@@ -271,6 +315,27 @@ pub spec fn times_in(blocks: [Block], trial: Combination) -> Int {
 pub spec fn Group.due(self, design: Design, item_list: Int, trial: Combination) -> Int {
   if design.rotation is none { return design.repeats * demand(design, @levels, trial) }
   design.repeats * @pools.sum(pool => pool.due(design, item_list, trial))
+}
+
+// Each round has the item list's blocks in this order.
+pub spec fn Group.has_order(
+  self,
+  design: Design,
+  item_list: Int,
+  order: Int,
+  blocks: [Block],
+) -> Bool {
+  size = @written_blocks(design, item_list).size
+  blocks.size == design.rounds * size and every number, block in blocks {
+    size >= 1
+      and @levels_of(design, item_list, design.block_order.entry(size, order, number % size))
+        == block.levels
+  }
+}
+
+pub spec fn Group.levels_of(self, design: Design, item_list: Int, block: Int) -> Combination? {
+  (levels, _) = try @written_blocks(design, item_list).get(block)
+  levels
 }
 
 pub spec fn belongs(design: Design, trial: Combination, block: Combination) -> Bool {

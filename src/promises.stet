@@ -2,19 +2,21 @@
 // runs. `session.make` claims `is_list_for`, and the lemmas here draw the conclusions.
 part proofs/promises
 
+import ./block_order { each_position_has_every_block }
 import ./demand { demand }
 import ./design { Combination, Design }
 import ./items { Pool, laps_make_the_full_crossing }
-import ./plan { Block, Plan, a_group_has_every_seat, belongs, times_in }
+import ./plan { Block, Group, Plan, a_group_has_every_seat, belongs, times_in }
 
 // These are the blocks of the participant who has `index` others before them. They have each trial
-// just as often as it's due, in a block of its own levels.
+// just as often as it's due, in a block of its own levels, and they're in that participant's order.
 pub spec fn is_list_for(plan: Plan, index: Int, blocks: [Block]) -> Bool {
-  (place, item_list, _) = plan.seat_at(index)
+  (place, item_list, order) = plan.seat_at(index)
   group = plan.groups.get(place) else return false
-  every trial: Combination {
-    times_in(blocks, trial) == plan.design.rounds * group.due(plan.design, item_list, trial)
-  }
+  group.has_order(plan.design, item_list, order, blocks)
+    and every trial: Combination {
+      times_in(blocks, trial) == plan.design.rounds * group.due(plan.design, item_list, trial)
+    }
     and every block in blocks {
       every trial in block.trials { belongs(plan.design, trial, block.levels) }
     }
@@ -87,4 +89,44 @@ pub proof fn rotating_favors_no_trial(
 
   items_meet_their_conditions_equally(plan, rotations, lists, group, trial)
   pools_of_one_period(plan.design, plan.groups[group].pools, plan.item_lists, trial, period)
+}
+
+// How many of a group's participants have the block with these levels at this position.
+pub spec fn times_at(
+  plan: Plan,
+  lists: [List<Block>],
+  group: Int,
+  levels: Combination,
+  position: Int,
+) -> Int {
+  plan.sum_in_group(
+    group,
+    lists.size,
+    index => Int(has_at(lists.get(index) else [], position, levels)),
+  )
+}
+
+spec fn has_at(blocks: [Block], position: Int, levels: Combination) -> Bool {
+  blocks.get(position) is some(block) and block.levels == levels
+}
+
+// Over whole rotations, a block comes in any position that one of a group's lists has as often as
+// it comes first.
+pub proof fn blocks_come_in_each_position_equally(
+  plan: Plan,
+  rotations: Int,
+  lists: [List<Block>],
+  member: Int,
+  levels: Combination,
+  position: Int,
+) {
+  require are_whole_rotations(plan, rotations, lists), plan.design.block_order is not :fixed
+  require 0 <= member < lists.size, 0 <= position < lists[member].size
+
+  spec group = plan.seat_at(member).0
+  claim times_at(plan, lists, group, levels, position) == times_at(plan, lists, group, levels, 0)
+
+  size = plan.groups[group].written_blocks(plan.design, 0).size
+  times_at_any_position(plan, rotations, lists, group, plan.groups[group], size, levels, position)
+  times_at_any_position(plan, rotations, lists, group, plan.groups[group], size, levels, 0)
 }

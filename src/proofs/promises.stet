@@ -79,3 +79,61 @@ proof fn pools_of_one_period(
     pool => item_lists * pool.crossed(design, trial),
   )
 }
+
+// How often a block comes at any one position, over all the orders of one item list.
+spec fn times_in_all_orders(plan: Plan, group: Group, item_list: Int, levels: Combination) -> Int {
+  size = group.written_blocks(plan.design, 0).size
+  if size == 0 { return 0 }
+  plan.block_orders / size
+    * range_list(0, size)
+      .sum(block => Int(group.levels_of(plan.design, item_list, block) == levels))
+}
+
+proof fn times_at_any_position(
+  plan: Plan,
+  rotations: Int,
+  lists: [List<Block>],
+  place: Int,
+  group: Group,
+  size: Int,
+  levels: Combination,
+  position: Int,
+) {
+  require are_whole_rotations(plan, rotations, lists), plan.design.block_order is not :fixed
+  require 0 <= place < plan.groups.size
+
+  require identical(group, plan.groups[place]), size == group.written_blocks(plan.design, 0).size
+
+  require 0 <= position < plan.design.rounds * size
+
+  claim times_at(plan, lists, place, levels, position)
+    == rotations * range_list(0, plan.item_lists)
+      .sum(item_list => times_in_all_orders(plan, group, item_list, levels))
+
+  (design, in_round) = (plan.design, position % size)
+  a_group_has_every_seat(
+    plan,
+    place,
+    rotations,
+    index => Int(has_at(lists.get(index) else [], position, levels)),
+    (item_list, order) => Int(
+      group.levels_of(design, item_list, design.block_order.entry(size, order, in_round)) == levels
+    ),
+  )
+  prove every item_list in 0..plan.item_lists {
+    range_list(0, plan.block_orders).sum(
+      order => Int(
+        group.levels_of(design, item_list, design.block_order.entry(size, order, in_round))
+          == levels
+      )
+    ) == times_in_all_orders(plan, group, item_list, levels)
+  } by {
+    each_position_has_every_block(
+      design.block_order,
+      size,
+      plan.block_orders,
+      in_round,
+      block => Int(group.levels_of(design, item_list, block) == levels),
+    )
+  }
+}
