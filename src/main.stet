@@ -1,5 +1,6 @@
 import cli
 import error
+import file_trees
 import io
 import system
 import ./arrange
@@ -9,6 +10,13 @@ import ./plan { Plan, TooLarge }
 import ./session { Stuck }
 import ./summary
 import ./tokens { Count, Mistake }
+
+// Nothing is changed on disk except by the calls that save a whole new folder.
+claim never uses files except [
+  files.read,
+  file_trees.save_tree_with,
+  file_trees.TreeWriter.add_file,
+]
 
 // Expands an experiment's design into a balanced trial list for each participant.
 type Command =

@@ -12,6 +12,17 @@ pub data Request { participants: Count, seed: Int, max_steps: Count }
 
 // Fails if the folder has anything in it, since those may be lists that people have already run.
 pub fn write(folder: Path, source: Str, plan: Plan, request: Request) {
+  // A list is made from the seed and its own number, and not from how many were asked for.
+  claim before session.make(used, _, seed, max_steps) {
+    identical(used, plan) and seed == request.seed and max_steps == request.max_steps
+  }
+
+  // What's counted and what's written out are both the list that was just made.
+  claim before Balance.add(_, _, counted) { last session.make returned made and made == counted }
+  claim before session.to_csv(_, number, listed) {
+    last session.make(_, made_for, _, _) returned made and made_for == number and made == listed
+  }
+
   options = system.TreeOptions {
     max_total_bytes: Size.largest(),
     max_entries: Size.largest(),

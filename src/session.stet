@@ -13,7 +13,8 @@ import ./tokens { Count }
 pub data Stuck { participant: Count, block: Int, reason: NoOrder }
 
 // Each participant has their own stream of random numbers, so a list doesn't depend on the others.
-pub fn make(plan: Plan, participant: Count, seed: Int, max_steps: Count) -> List<Block> {
+pub fn make(plan: Plan, participant: Count, seed: Int, max_steps: Count) -> List<Block>
+    uses nothing {
   claim if succeeds { is_arrangement(result, plan.blocks(plan.seat(participant))) }
   claim if succeeds { is_list_for(plan, participant - 1, result) }
   claim if succeeds {
