@@ -29,6 +29,8 @@ pub spec fn offered(design: Design, levels: [LevelId?], id: Int) -> [Choice] {
   factor.choices.get(under) else []
 }
 
+pub spec fn nothing_chosen(design: Design) -> [LevelId?] { design.factors.map(_ => none) }
+
 pub spec fn level_in(levels: [LevelId?], id: Int) -> LevelId? {
   if 0 <= id < levels.size { levels[id] } else { none }
 }

@@ -1,6 +1,6 @@
 // What the experimenter asked for, with every name resolved to a number.
 import ./block_order { BlockOrder }
-import ./demand { is_open, offered }
+import ./demand { is_open, nothing_chosen, offered }
 import ./rules { Rule }
 import ./tokens { Count }
 
@@ -71,7 +71,11 @@ pub fn Design.is_item(self, id: FactorId) -> Bool {
 }
 
 // The combination in which nothing has been chosen.
-pub fn Design.blank(self) -> Combination { List.filled(@factors.size, none) }
+pub fn Design.blank(self) -> Combination {
+  claim result == nothing_chosen(self)
+
+  List.filled(@factors.size, none)
+}
 
 // The names of a combination's levels, in the order of the factors.
 pub fn Design.level_names(self, combination: Combination) -> List<Text> {

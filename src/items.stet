@@ -33,6 +33,12 @@ pub spec fn Pool.follows(self, design: Design) -> Bool {
     }
 }
 
+// It rotates the factor that was asked for, over just those that were asked for.
+pub spec fn Pool.carries_out(self, rotation: Rotation) -> Bool {
+  @factor == rotation.item
+    and every condition in @conditions { extends(condition, @outer.combination, rotation.over) }
+}
+
 // How often the pool would have a trial if each of its items were in every condition.
 pub spec fn Pool.crossed(self, design: Design, trial: Combination) -> Int {
   @outer.count * demand(design, @outer.combination, trial)
@@ -41,7 +47,7 @@ pub spec fn Pool.crossed(self, design: Design, trial: Combination) -> Int {
 // Fails if some pool's items can't give a participant every condition in its due proportion.
 pub fn pools(design: Design, rotation: Rotation, group: Combination) -> List<Pool> {
   claim if succeeds {
-    every pool in result { pool.follows(design) }
+    every pool in result { pool.follows(design) and pool.carries_out(rotation) }
   }
 
   claim if succeeds {
@@ -59,11 +65,7 @@ pub fn pools(design: Design, rotation: Rotation, group: Combination) -> List<Poo
 fn Pool.new(design: Design, rotation: Rotation, outer: Cell) -> Pool {
   require not rotation.over.has(rotation.item)
   claim if succeeds {
-    result.outer == outer and result.factor == rotation.item and result.follows(design)
-  }
-
-  claim if succeeds {
-    every condition in result.conditions { extends(condition, outer.combination, rotation.over) }
+    result.outer == outer and result.follows(design) and result.carries_out(rotation)
   }
 
   cells = cross(design, Cell { combination: outer.combination }, rotation.over)

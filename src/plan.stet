@@ -3,7 +3,7 @@ part proofs/plan
 
 import ./block_order { each_round_has_every_block }
 import ./crossing { Cell, complete, cross, listed, owed, spell_out }
-import ./demand { demand, level_in }
+import ./demand { demand, level_in, nothing_chosen }
 import ./design { Combination, Design, only }
 import ./items { Pool }
 import ./latin
@@ -44,11 +44,19 @@ pub spec fn Group.follows(self, design: Design) -> Bool {
   @levels.size == design.factors.size
     and every id, level in @levels { (level is none) == (design.factors[id].role is :within) }
     and every pool in @pools { pool.follows(design) }
-    and if design.rotation is not none {
-      every trial: Combination {
+    and if design.rotation is some(rotation) {
+      every pool in @pools { pool.carries_out(rotation) } and every trial: Combination {
         @pools.sum(pool => pool.crossed(design, trial)) == demand(design, @levels, trial)
       }
     }
+}
+
+// Each group is listed as often as the weights of its levels say.
+pub spec fn has_every_group(design: Design, groups: [Group]) -> Bool {
+  every trial: Combination {
+    groups.sum(group => demand(design, group.levels, trial))
+      == demand(design, nothing_chosen(design), trial)
+  }
 }
 
 // All of its item lists have the same number of blocks, and the orders make whole laps of those.
@@ -75,7 +83,9 @@ fn known_blocks(design: Design, group: Group, item_list: Size) -> List<(Combinat
 }
 
 pub fn Plan.new(take design: Design) -> Plan {
-  claim if succeeds { identical(result.design, old design) }
+  claim if succeeds {
+    identical(result.design, old design) and has_every_group(result.design, result.groups)
+  }
 
   if not crossing.is_countable(design) { fail TooLarge {} }
 
@@ -108,13 +118,7 @@ fn make_groups(design: Design) -> List<Group> {
     every group in result { group.follows(design) }
   }
 
-  // Each group is listed as often as the weights of its levels say.
-  claim if succeeds {
-    every trial: Combination {
-      result.sum(group => demand(design, group.levels, trial))
-        == demand(design, design.blank(), trial)
-    }
-  }
+  claim if succeeds { has_every_group(design, result) }
 
   between = design.factors_where(id => design.factors[id].role is :between)
   spell_out(cross(design, Cell { combination: design.blank() }, between)).map(levels => {
