@@ -24,6 +24,7 @@ pub fn Pool.period(self) -> Size { @conditions.size }
 
 // The pool has the design's own items, and its conditions are in the design's proportions.
 pub spec fn Pool.follows(self, design: Design) -> Bool {
+  opaque
   every condition in @conditions {
     is_open(design, condition, @factor) and offered(design, condition, @factor) == @items
   }
@@ -35,6 +36,7 @@ pub spec fn Pool.follows(self, design: Design) -> Bool {
 
 // It rotates the factor that was asked for, over just those that were asked for.
 pub spec fn Pool.carries_out(self, rotation: Rotation) -> Bool {
+  opaque
   @factor == rotation.item
     and every condition in @conditions { extends(condition, @outer.combination, rotation.over) }
 }
@@ -132,6 +134,7 @@ pub fn Pool.deal(self, item_list: Size) -> List<Cell> {
 
 // How often this item list wants a trial, once the other factors are crossed.
 pub spec fn Pool.due(self, design: Design, item_list: Int, trial: Combination) -> Int {
+  opaque
   range_list(0, @items.size)
     .sum(position => @due_in(design, position, @condition_of(position, item_list), trial))
 }
@@ -180,46 +183,4 @@ pub proof fn an_item_meets_every_condition(
     == item_lists / pool.conditions.size * pool.conditions.count_of(condition)
 
   count_along_laps(pool, position, item_lists, condition)
-}
-
-// Over whole laps, a pool's trials are in the proportions that crossing it in full would give.
-pub proof fn laps_make_the_full_crossing(
-  pool: Pool,
-  design: Design,
-  item_lists: Int,
-  trial: Combination,
-) {
-  require pool.follows(design), item_lists >= 0, item_lists % pool.conditions.size == 0
-  claim range_list(0, item_lists).sum(item_list => pool.due(design, item_list, trial))
-    == item_lists / pool.conditions.size * pool.crossed(design, trial)
-
-  laps = item_lists / pool.conditions.size
-  positions = range_list(0, pool.items.size)
-  prove every position in positions {
-    range_list(0, item_lists).sum(
-      item_list => pool.due_in(design, position, pool.condition_of(position, item_list), trial)
-    ) == laps * pool.due_in_all(design, position, trial)
-  } by {
-    one_item_along_laps(pool, design, position, item_lists, trial)
-  }
-
-  sum_by_rows_or_columns(
-    range_list(0, item_lists),
-    positions,
-    (item_list, position) => pool.due_in(
-      design,
-      position,
-      pool.condition_of(position, item_list),
-      trial,
-    ),
-    item_list => pool.due(design, item_list, trial),
-    position => laps * pool.due_in_all(design, position, trial),
-  )
-  sum_scaled(
-    positions,
-    laps,
-    position => pool.due_in_all(design, position, trial),
-    position => laps * pool.due_in_all(design, position, trial),
-  )
-  all_items_in_all_conditions(pool, design, trial)
 }

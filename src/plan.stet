@@ -1,5 +1,5 @@
 // Decides which trials each participant gets. Nothing here is random.
-part proofs/plan
+part plan_terms, proofs/plan
 
 import ./block_order { each_round_has_every_block }
 import ./crossing { Cell, complete, cross, listed, owed, spell_out }
@@ -39,49 +39,6 @@ pub type Plan {
     every group in @groups { group.is_balanced_by(@design, @item_lists, @block_orders) }
   }
 
-// It has a level for just the between factors, and its pools divide up all of its trials.
-pub spec fn Group.follows(self, design: Design) -> Bool {
-  @levels.size == design.factors.size
-    and every id, level in @levels { (level is none) == (design.factors[id].role is :within) }
-    and every pool in @pools { pool.follows(design) }
-    and if design.rotation is some(rotation) {
-      every pool in @pools { pool.carries_out(rotation) } and every trial: Combination {
-        @pools.sum(pool => pool.crossed(design, trial)) == demand(design, @levels, trial)
-      }
-    }
-}
-
-// Each group is listed as often as the weights of its levels say.
-pub spec fn has_every_group(design: Design, groups: [Group]) -> Bool {
-  every trial: Combination {
-    groups.sum(group => demand(design, group.levels, trial))
-      == demand(design, nothing_chosen(design), trial)
-  }
-}
-
-// All of its item lists have the same number of blocks, and the orders make whole laps of those.
-pub spec fn Group.is_balanced_by(self, design: Design, item_lists: Int, block_orders: Int) -> Bool {
-  blocks = @written_blocks(design, 0).size
-  blocks >= 1
-    and block_orders % blocks == 0
-    and every item_list in 0..item_lists { @written_blocks(design, item_list).size == blocks }
-}
-
-// An item list's blocks, before they're put in a participant's order.
-pub spec fn Group.written_blocks(
-  self,
-  design: Design,
-  item_list: Int,
-) -> [(Combination, List<Cell>)] {
-  if not 0 <= item_list <= Size.largest() { return [] }
-  known_blocks(design, self, item_list) else []
-}
-
-// A spec can only call code that might panic by way of an optional.
-fn known_blocks(design: Design, group: Group, item_list: Size) -> List<(Combination, List<Cell>)>? {
-  cells_by_block(design, group, item_list)
-}
-
 pub fn Plan.new(take design: Design) -> Plan {
   claim if succeeds {
     identical(result.design, old design) and has_every_group(result.design, result.groups)
@@ -97,17 +54,7 @@ pub fn Plan.new(take design: Design) -> Plan {
   // With nested factors, groups may differ in how many blocks they have.
   periods = groups.map(group => orders_needed(design, group, item_lists))
   block_orders = common_multiple(periods)
-  prove if design.block_order is not :fixed {
-    every group in groups { group.is_balanced_by(design, item_lists, block_orders) }
-  } by {
-    prove every at, group in groups { group.is_balanced_by(design, item_lists, block_orders) } by {
-      stays_a_multiple(
-        periods[at],
-        group.written_blocks(design, 0).size,
-        block_orders / periods[at],
-      )
-    }
-  }
+  proof orders_balance_every_group(design, groups, item_lists, periods, block_orders)
 
   rotation_size = product(groups.size, product(item_lists, block_orders))
   Plan { design, groups, item_lists, block_orders, rotation_size }
@@ -121,10 +68,16 @@ fn make_groups(design: Design) -> List<Group> {
   claim if succeeds { has_every_group(design, result) }
 
   between = design.factors_where(id => design.factors[id].role is :between)
-  spell_out(cross(design, Cell { combination: design.blank() }, between)).map(levels => {
-    rotation = design.rotation else return Group { levels, pools: [] }
-    Group { levels, pools: items.pools(design, rotation, levels) }
-  })
+  spell_out(cross(design, Cell { combination: design.blank() }, between))
+    .map(levels => Group(design, levels))
+}
+
+fn Group.new(design: Design, levels: Combination) -> Group {
+  claim if succeeds { result.levels == levels }
+  claim if succeeds and has_just_between(design, levels) { result.follows(design) }
+
+  rotation = design.rotation else return Group { levels, pools: [] }
+  Group { levels, pools: items.pools(design, rotation, levels) }
 }
 
 // The number of block orders that balances this group. Fails if its item lists differ in how many
@@ -189,53 +142,6 @@ pub fn Plan.seat(self, participant: Count) -> Seat {
   Seat { group: (participant - 1) % @groups.size, item_list, block_order }
 }
 
-// The group, item list and block order of the participant who has this many before them.
-pub spec fn Plan.seat_at(self, index: Int) -> (Int, Int, Int) {
-  turn = index / @groups.size
-  (
-    index % @groups.size,
-    turn % @item_lists,
-    (turn / @item_lists + turn % @item_lists) % @block_orders,
-  )
-}
-
-// Adds up something of each participant of this group, among the first so many.
-pub spec fn Plan.sum_in_group(self, group: Int, participants: Int, term: fn(Int) -> Int) -> Int {
-  range_list(0, participants).sum(index => if @seat_at(index).0 == group { term(index) } else { 0 })
-}
-
-// In each rotation, a group has each item list in each block order just once.
-pub proof fn a_group_has_every_seat(
-  plan: Plan,
-  group: Int,
-  rotations: Int,
-  term: fn(Int) -> Int,
-  share: fn(Int, Int) -> Int,
-) {
-  require 0 <= group < plan.groups.size, rotations >= 0
-  require every index in 0..rotations * plan.rotation_size {
-    if plan.seat_at(index).0 == group {
-      term(index) == share(plan.seat_at(index).1, plan.seat_at(index).2)
-    }
-  }
-
-  claim plan.sum_in_group(group, rotations * plan.rotation_size, term)
-    == rotations * range_list(0, plan.item_lists)
-      .sum(item_list => range_list(0, plan.block_orders).sum(order => share(item_list, order)))
-
-  (groups, lists, orders) = (plan.groups.size, plan.item_lists, plan.block_orders)
-  turns = rotations * orders * lists
-  prove turns * groups == rotations * plan.rotation_size
-  sum_of_one_group(
-    groups,
-    group,
-    turns,
-    term,
-    turn => share(wrapped(turn, lists), order_at(turn, lists, orders)),
-  )
-  sum_of_turns(lists, orders, rotations, share)
-}
-
 // The item list and the block order move on together, so that neither is tied to how early a
 // participant was recruited.
 fn list_and_order(turn: Size, lists: Size, orders: Size) -> (Size, Size) {
@@ -275,75 +181,10 @@ pub fn Plan.blocks(self, seat: Seat) -> List<Block> {
   prove every trial: Combination {
     times_in(blocks, trial) == @design.rounds * written.sum(((_, cells)) => listed(cells, trial))
   } by {
-    if written.size > 0 {
-      each_round_has_every_block(
-        @design.block_order,
-        written.size,
-        seat.block_order,
-        @design.rounds,
-        at => listed_at(written, at, trial),
-      )
-      prove every number, block in blocks {
-        block.trials.count_of(trial) == listed_at(
-          written,
-          @design.block_order.entry(written.size, seat.block_order, number % written.size),
-          trial,
-        )
-      }
-
-      prove times_in(blocks, trial) == range_list(0, blocks.size).sum(
-        number => listed_at(
-          written,
-          @design.block_order.entry(written.size, seat.block_order, number % written.size),
-          trial,
-        )
-      )
-      prove range_list(0, written.size).sum(at => listed_at(written, at, trial))
-        == written.sum(((_, cells)) => listed(cells, trial))
-    }
+    sum_of_blocks(@design, written, seat.block_order, blocks, trial)
   }
 
   blocks
-}
-
-spec fn listed_at(written: [(Combination, List<Cell>)], at: Int, trial: Combination) -> Int {
-  (_, cells) = written.get(at) else return 0
-  listed(cells, trial)
-}
-
-pub spec fn times_in(blocks: [Block], trial: Combination) -> Int {
-  blocks.sum(block => block.trials.count_of(trial))
-}
-
-// How often each round should have a trial, for a member of this group who has this item list.
-pub spec fn Group.due(self, design: Design, item_list: Int, trial: Combination) -> Int {
-  if design.rotation is none { return design.repeats * demand(design, @levels, trial) }
-  design.repeats * @pools.sum(pool => pool.due(design, item_list, trial))
-}
-
-// Each round has the item list's blocks in this order.
-pub spec fn Group.has_order(
-  self,
-  design: Design,
-  item_list: Int,
-  order: Int,
-  blocks: [Block],
-) -> Bool {
-  size = @written_blocks(design, item_list).size
-  blocks.size == design.rounds * size and every number, block in blocks {
-    size >= 1
-      and @levels_of(design, item_list, design.block_order.entry(size, order, number % size))
-        == block.levels
-  }
-}
-
-pub spec fn Group.levels_of(self, design: Design, item_list: Int, block: Int) -> Combination? {
-  (levels, _) = try @written_blocks(design, item_list).get(block)
-  levels
-}
-
-pub spec fn belongs(design: Design, trial: Combination, block: Combination) -> Bool {
-  every id in design.blocked_by { level_in(trial, id) == level_in(block, id) }
 }
 
 // How many blocks and trials a participant has. It doesn't list them, so that a mistyped count can

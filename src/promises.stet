@@ -11,6 +11,7 @@ import ./plan { Block, Group, Plan, a_group_has_every_seat, belongs, times_in }
 // These are the blocks of the participant who has `index` others before them. They have each trial
 // just as often as it's due, in a block of its own levels, and they're in that participant's order.
 pub spec fn is_list_for(plan: Plan, index: Int, blocks: [Block]) -> Bool {
+  opaque
   (place, item_list, order) = plan.seat_at(index)
   group = plan.groups.get(place) else return false
   group.has_order(plan.design, item_list, order, blocks)
@@ -45,22 +46,9 @@ pub proof fn items_meet_their_conditions_equally(
         pool => plan.item_lists / pool.conditions.size * pool.crossed(plan.design, trial)
       )
 
-  (design, pools) = (plan.design, plan.groups[group].pools)
-  times = design.rounds * design.repeats
-  a_group_has_every_seat(
-    plan,
-    group,
-    rotations,
-    index => times_in(lists.get(index) else [], trial),
-    (item_list, _) => times * pools.sum(pool => pool.due(design, item_list, trial)),
-  )
-  sum_of_seats(
-    plan.item_lists,
-    plan.block_orders,
-    times,
-    item_list => pools.sum(pool => pool.due(design, item_list, trial)),
-  )
-  sum_of_pools(design, pools, plan.item_lists, trial)
+  pools_of_a_group(plan, group, trial)
+  sum_of_lists(plan, rotations, lists, group, plan.groups[group].pools, trial)
+  sum_of_pools(plan.design, plan.groups[group].pools, plan.item_lists, trial)
 }
 
 // The same from the experimenter's side. Let `period` be the number of conditions that a trial's
@@ -88,6 +76,7 @@ pub proof fn rotating_favors_no_trial(
     == members * unrotated
 
   items_meet_their_conditions_equally(plan, rotations, lists, group, trial)
+  pools_of_a_group(plan, group, trial)
   pools_of_one_period(plan.design, plan.groups[group].pools, plan.item_lists, trial, period)
 }
 

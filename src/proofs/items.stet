@@ -89,3 +89,45 @@ proof fn all_items_in_one_condition(
       * demand(design, condition.with_item_at(pool.factor, item.level), trial),
   )
 }
+
+// Over whole laps, a pool's trials are in the proportions that crossing it in full would give.
+pub proof fn laps_make_the_full_crossing(
+  pool: Pool,
+  design: Design,
+  item_lists: Int,
+  trial: Combination,
+) {
+  require pool.follows(design), item_lists >= 0, item_lists % pool.conditions.size == 0
+  claim range_list(0, item_lists).sum(item_list => pool.due(design, item_list, trial))
+    == item_lists / pool.conditions.size * pool.crossed(design, trial)
+
+  laps = item_lists / pool.conditions.size
+  positions = range_list(0, pool.items.size)
+  prove every position in positions {
+    range_list(0, item_lists).sum(
+      item_list => pool.due_in(design, position, pool.condition_of(position, item_list), trial)
+    ) == laps * pool.due_in_all(design, position, trial)
+  } by {
+    one_item_along_laps(pool, design, position, item_lists, trial)
+  }
+
+  sum_by_rows_or_columns(
+    range_list(0, item_lists),
+    positions,
+    (item_list, position) => pool.due_in(
+      design,
+      position,
+      pool.condition_of(position, item_list),
+      trial,
+    ),
+    item_list => pool.due(design, item_list, trial),
+    position => laps * pool.due_in_all(design, position, trial),
+  )
+  sum_scaled(
+    positions,
+    laps,
+    position => pool.due_in_all(design, position, trial),
+    position => laps * pool.due_in_all(design, position, trial),
+  )
+  all_items_in_all_conditions(pool, design, trial)
+}

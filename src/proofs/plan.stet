@@ -1,4 +1,4 @@
-// The arithmetic of a rotation's size and its seats.
+// The arithmetic of a rotation's size, its seats and their blocks.
 part of plan
 
 proof fn grows_to_a_multiple(multiple: Int, period: Int, shared: Int) {
@@ -138,4 +138,90 @@ proof fn sum_of_turns(lists: Int, orders: Int, rotations: Int, share: fn(Int, In
     list => all_orders.sum(order => share(list, order)),
     list => rotations * all_orders.sum(order => share(list, order)),
   )
+}
+
+// In each rotation, a group has each item list in each block order just once.
+pub proof fn a_group_has_every_seat(
+  plan: Plan,
+  group: Int,
+  rotations: Int,
+  term: fn(Int) -> Int,
+  share: fn(Int, Int) -> Int,
+) {
+  require 0 <= group < plan.groups.size, rotations >= 0
+  require every index in 0..rotations * plan.rotation_size {
+    if plan.seat_at(index).0 == group {
+      term(index) == share(plan.seat_at(index).1, plan.seat_at(index).2)
+    }
+  }
+
+  claim plan.sum_in_group(group, rotations * plan.rotation_size, term)
+    == rotations * range_list(0, plan.item_lists)
+      .sum(item_list => range_list(0, plan.block_orders).sum(order => share(item_list, order)))
+
+  (groups, lists, orders) = (plan.groups.size, plan.item_lists, plan.block_orders)
+  turns = rotations * orders * lists
+  prove turns * groups == rotations * plan.rotation_size
+  sum_of_one_group(
+    groups,
+    group,
+    turns,
+    term,
+    turn => share(wrapped(turn, lists), order_at(turn, lists, orders)),
+  )
+  sum_of_turns(lists, orders, rotations, share)
+}
+
+spec fn listed_at(written: [(Combination, List<Cell>)], at: Int, trial: Combination) -> Int {
+  (_, cells) = written.get(at) else return 0
+  listed(cells, trial)
+}
+
+proof fn sum_of_blocks(
+  design: Design,
+  written: [(Combination, List<Cell>)],
+  order: Int,
+  blocks: [Block],
+  trial: Combination,
+) {
+  require order >= 0, blocks.size == design.rounds * written.size
+  require every number, block in blocks {
+    written.size >= 1
+      and block.trials.count_of(trial) == listed_at(
+        written,
+        design.block_order.entry(written.size, order, number % written.size),
+        trial,
+      )
+  }
+
+  claim times_in(blocks, trial) == design.rounds * written.sum(((_, cells)) => listed(cells, trial))
+
+  (kind, size) = (design.block_order, written.size)
+  if size == 0 { return }
+
+  each_round_has_every_block(kind, size, order, design.rounds, at => listed_at(written, at, trial))
+  prove times_in(blocks, trial) == range_list(0, blocks.size)
+    .sum(number => listed_at(written, kind.entry(size, order, number % size), trial))
+  prove range_list(0, size).sum(at => listed_at(written, at, trial))
+    == written.sum(((_, cells)) => listed(cells, trial))
+}
+
+proof fn orders_balance_every_group(
+  design: Design,
+  groups: [Group],
+  item_lists: Int,
+  periods: [Size],
+  block_orders: Int,
+) {
+  require periods.size == groups.size, block_orders >= 0
+  require every period in periods { period >= 1 and block_orders % period == 0 }
+  require design.block_order is :fixed
+    or every at, group in groups { group.is_balanced_by(design, item_lists, periods[at]) }
+  claim design.block_order is :fixed
+    or every group in groups { group.is_balanced_by(design, item_lists, block_orders) }
+
+  if design.block_order is :fixed { return }
+  prove every at, group in groups { group.is_balanced_by(design, item_lists, block_orders) } by {
+    stays_a_multiple(periods[at], group.written_blocks(design, 0).size, block_orders / periods[at])
+  }
 }

@@ -1,6 +1,75 @@
 // The sums behind the promises.
 part of promises
 
+proof fn pools_of_a_group(plan: Plan, group: Int, trial: Combination) {
+  require 0 <= group < plan.groups.size, plan.design.rotation is not none
+
+  spec pools = plan.groups[group].pools
+  claim every pool in pools {
+    pool.follows(plan.design) and plan.item_lists % pool.conditions.size == 0
+  }
+
+  claim pools.sum(pool => pool.crossed(plan.design, trial))
+    == demand(plan.design, plan.groups[group].levels, trial)
+
+  prove plan.groups[group].follows(plan.design)
+}
+
+proof fn times_in_one_list(
+  plan: Plan,
+  index: Int,
+  blocks: [Block],
+  pools: [Pool],
+  trial: Combination,
+) {
+  require index >= 0, is_list_for(plan, index, blocks), plan.design.rotation is not none
+  require identical(pools, plan.groups[plan.seat_at(index).0].pools)
+  claim times_in(blocks, trial)
+    == plan.design.rounds * plan.design.repeats
+      * pools.sum(pool => pool.due(plan.design, plan.seat_at(index).1, trial))
+}
+
+proof fn sum_of_lists(
+  plan: Plan,
+  rotations: Int,
+  lists: [List<Block>],
+  group: Int,
+  pools: [Pool],
+  trial: Combination,
+) {
+  require are_whole_rotations(plan, rotations, lists), plan.design.rotation is not none
+  require 0 <= group < plan.groups.size, identical(pools, plan.groups[group].pools)
+  claim plan.sum_in_group(group, lists.size, index => times_in(lists.get(index) else [], trial))
+    == rotations * plan.block_orders * plan.design.rounds * plan.design.repeats
+      * range_list(0, plan.item_lists)
+        .sum(item_list => pools.sum(pool => pool.due(plan.design, item_list, trial)))
+
+  design = plan.design
+  times = design.rounds * design.repeats
+  prove every index, blocks in lists {
+    if plan.seat_at(index).0 == group {
+      times_in(blocks, trial)
+        == times * pools.sum(pool => pool.due(design, plan.seat_at(index).1, trial))
+    }
+  } by {
+    times_in_one_list(plan, index, blocks, pools, trial)
+  }
+
+  a_group_has_every_seat(
+    plan,
+    group,
+    rotations,
+    index => times_in(lists.get(index) else [], trial),
+    (item_list, _) => times * pools.sum(pool => pool.due(design, item_list, trial)),
+  )
+  sum_of_seats(
+    plan.item_lists,
+    plan.block_orders,
+    times,
+    item_list => pools.sum(pool => pool.due(design, item_list, trial)),
+  )
+}
+
 proof fn sum_of_seats(lists: Int, orders: Int, times: Int, share: fn(Int) -> Int) {
   require lists >= 0, orders >= 0
   claim range_list(0, lists).sum(list => range_list(0, orders).sum(_ => times * share(list)))
