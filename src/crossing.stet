@@ -36,6 +36,7 @@ pub fn cross(design: Design, start: Cell, factors: [FactorId]) -> List<Cell> {
       extends(cell.combination, start.combination, factors[..done])
     }
 
+    // Each factor shares out what's owed among more cells, and never changes it.
     invariant every trial: Combination {
       owed(design, cells, trial) == start.count * demand(design, start.combination, trial)
     }

@@ -74,9 +74,6 @@ fn Pool.new(design: Design, rotation: Rotation, outer: Cell) -> Pool {
   items = design.choices_in(outer.combination, rotation.item)
   check_pool(design, rotation, outer.combination, total(cells))
   conditions = spell_out(cells)
-  prove every trial: Combination {
-    conditions.sum(condition => demand(design, condition, trial)) == owed(design, cells, trial)
-  }
 
   Pool { outer, factor: rotation.item, items, conditions }
 }

@@ -54,7 +54,6 @@ pub fn Plan.new(take design: Design) -> Plan {
   // With nested factors, groups may differ in how many blocks they have.
   periods = groups.map(group => orders_needed(design, group, item_lists))
   block_orders = common_multiple(periods)
-  proof orders_balance_every_group(design, groups, item_lists, periods, block_orders)
 
   rotation_size = product(groups.size, product(item_lists, block_orders))
   Plan { design, groups, item_lists, block_orders, rotation_size }
@@ -117,14 +116,8 @@ fn common_multiple(periods: [Size]) -> Size {
   }
 
   var multiple: Size = 1
-  for done, period in periods {
-    invariant multiple >= 1 and every earlier in periods[..done] { multiple % earlier == 0 }
-
+  for period in periods {
     missing = period / multiple.gcd(period)
-    proof grows_to_a_multiple(multiple, period, multiple.gcd(period))
-    prove every earlier in periods[..done] { multiple * missing % earlier == 0 } by {
-      stays_a_multiple(multiple, earlier, missing)
-    }
 
     multiple = product(multiple, missing)
   }

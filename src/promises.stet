@@ -46,7 +46,6 @@ pub proof fn items_meet_their_conditions_equally(
         pool => plan.item_lists / pool.conditions.size * pool.crossed(plan.design, trial)
       )
 
-  pools_of_a_group(plan, group, trial)
   sum_of_lists(plan, rotations, lists, group, plan.groups[group].pools, trial)
   sum_of_pools(plan.design, plan.groups[group].pools, plan.item_lists, trial)
 }

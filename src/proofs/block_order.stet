@@ -15,9 +15,6 @@ pub proof fn each_round_has_every_block(
     == rounds * range_list(0, blocks).sum(share)
 
   latin.sum_along_laps(0, rounds * blocks, blocks, at => share(kind.entry(blocks, order, at)))
-  prove every b in 0..blocks {
-    every a in 0..b { kind.entry(blocks, order, a) != kind.entry(blocks, order, b) }
-  }
 
   sums.sum_in_any_order(blocks, at => kind.entry(blocks, order, at), share)
 }
@@ -42,7 +39,6 @@ pub proof fn each_position_has_every_block(
   }
 
   sums.sum_in_rows(laps, blocks, order => share(kind.entry(blocks, order, position)), _ => whole)
-  sum_bounds(range_list(0, laps), _ => whole, whole, whole)
 }
 
 proof fn one_lap_of_orders(
@@ -59,8 +55,6 @@ proof fn one_lap_of_orders(
   start = lap * blocks + kind.column(blocks, lap, position)
   prove every at in 0..blocks {
     kind.entry(blocks, lap * blocks + at, position) == (start + at) % blocks
-  } by {
-    index_splits(lap, at, blocks)
   }
 
   latin.sum_along_laps(start, blocks, blocks, share)

@@ -123,11 +123,5 @@ pub proof fn laps_make_the_full_crossing(
     item_list => pool.due(design, item_list, trial),
     position => laps * pool.due_in_all(design, position, trial),
   )
-  sum_scaled(
-    positions,
-    laps,
-    position => pool.due_in_all(design, position, trial),
-    position => laps * pool.due_in_all(design, position, trial),
-  )
   all_items_in_all_conditions(pool, design, trial)
 }

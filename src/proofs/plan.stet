@@ -1,20 +1,6 @@
 // The arithmetic of a rotation's size, its seats and their blocks.
 part of plan
 
-proof fn grows_to_a_multiple(multiple: Int, period: Int, shared: Int) {
-  require multiple >= 1, period >= 1, shared >= 1, multiple % shared == 0, period % shared == 0
-  claim period / shared >= 1 and multiple * (period / shared) % period == 0
-
-  division_is_unique(multiple * (period / shared), period, multiple / shared, 0)
-}
-
-proof fn stays_a_multiple(multiple: Int, period: Int, times: Int) {
-  require multiple >= 0, period >= 1, times >= 0, multiple % period == 0
-  claim multiple * times % period == 0
-
-  division_is_unique(multiple * times, period, multiple / period * times, 0)
-}
-
 // Starting again after each rotation gives the same seats as counting on.
 proof fn rotations_repeat(index: Int, groups: Int, lists: Int, orders: Int) {
   require index >= 0, groups >= 1, lists >= 1, orders >= 1
@@ -26,15 +12,12 @@ proof fn rotations_repeat(index: Int, groups: Int, lists: Int, orders: Int) {
   whole = index / (groups * lists * orders)
   skip_laps(index % (groups * lists * orders), groups, whole * lists * orders)
   skip_laps(turn, lists, whole * orders)
-  skip_laps(turn / lists + turn % lists, orders, whole)
 }
 
 proof fn skip_laps(start: Int, size: Int, laps: Int) {
   require start >= 0, size >= 1, laps >= 0
   claim (start + laps * size) / size == start / size + laps
   claim (start + laps * size) % size == start % size
-
-  division_is_unique(start + laps * size, size, start / size + laps, start % size)
 }
 
 // A closure that's given to a lemma mustn't divide by zero, whatever it captures.
@@ -70,11 +53,6 @@ proof fn sum_of_one_group(
         0
       })
   } by {
-    prove every at in 0..groups { (turn * groups + at) % groups == at } by {
-      index_splits(turn, at, groups)
-    }
-
-    index_splits(turn, group, groups)
     sums.sum_of_one(groups, group, at => if wrapped(turn * groups + at, groups) == group {
       term(turn * groups + at)
     } else {
@@ -204,24 +182,4 @@ proof fn sum_of_blocks(
     .sum(number => listed_at(written, kind.entry(size, order, number % size), trial))
   prove range_list(0, size).sum(at => listed_at(written, at, trial))
     == written.sum(((_, cells)) => listed(cells, trial))
-}
-
-proof fn orders_balance_every_group(
-  design: Design,
-  groups: [Group],
-  item_lists: Int,
-  periods: [Size],
-  block_orders: Int,
-) {
-  require periods.size == groups.size, block_orders >= 0
-  require every period in periods { period >= 1 and block_orders % period == 0 }
-  require design.block_order is :fixed
-    or every at, group in groups { group.is_balanced_by(design, item_lists, periods[at]) }
-  claim design.block_order is :fixed
-    or every group in groups { group.is_balanced_by(design, item_lists, block_orders) }
-
-  if design.block_order is :fixed { return }
-  prove every at, group in groups { group.is_balanced_by(design, item_lists, block_orders) } by {
-    stays_a_multiple(periods[at], group.written_blocks(design, 0).size, block_orders / periods[at])
-  }
 }

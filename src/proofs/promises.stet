@@ -15,20 +15,6 @@ proof fn pools_of_a_group(plan: Plan, group: Int, trial: Combination) {
   prove plan.groups[group].follows(plan.design)
 }
 
-proof fn times_in_one_list(
-  plan: Plan,
-  index: Int,
-  blocks: [Block],
-  pools: [Pool],
-  trial: Combination,
-) {
-  require index >= 0, is_list_for(plan, index, blocks), plan.design.rotation is not none
-  require identical(pools, plan.groups[plan.seat_at(index).0].pools)
-  claim times_in(blocks, trial)
-    == plan.design.rounds * plan.design.repeats
-      * pools.sum(pool => pool.due(plan.design, plan.seat_at(index).1, trial))
-}
-
 proof fn sum_of_lists(
   plan: Plan,
   rotations: Int,
@@ -51,8 +37,6 @@ proof fn sum_of_lists(
       times_in(blocks, trial)
         == times * pools.sum(pool => pool.due(design, plan.seat_at(index).1, trial))
     }
-  } by {
-    times_in_one_list(plan, index, blocks, pools, trial)
   }
 
   a_group_has_every_seat(
@@ -74,17 +58,6 @@ proof fn sum_of_seats(lists: Int, orders: Int, times: Int, share: fn(Int) -> Int
   require lists >= 0, orders >= 0
   claim range_list(0, lists).sum(list => range_list(0, orders).sum(_ => times * share(list)))
     == orders * times * range_list(0, lists).sum(share)
-
-  prove every list in 0..lists {
-    range_list(0, orders).sum(_ => times * share(list)) == orders * times * share(list)
-  } by {
-    sum_bounds(
-      range_list(0, orders),
-      _ => times * share(list),
-      times * share(list),
-      times * share(list),
-    )
-  }
 
   sum_scaled(
     range_list(0, lists),
@@ -135,12 +108,6 @@ proof fn pools_of_one_period(
   claim period * pools.sum(pool => item_lists / pool.conditions.size * pool.crossed(design, trial))
     == item_lists * pools.sum(pool => pool.crossed(design, trial))
 
-  sum_scaled(
-    pools,
-    item_lists,
-    pool => pool.crossed(design, trial),
-    pool => item_lists * pool.crossed(design, trial),
-  )
   sum_scaled(
     pools,
     period,
