@@ -37,7 +37,10 @@
 - Inside quotes, two quotes stand for one. A comment after other text needs a space after its #.
 - With several `blocks by` factors, the one that's declared first changes slowest in the written order.
 - Each round has the same block order. Which block follows which is balanced only within a round.
+- If item lists differ in which blocks they have, which follows which is balanced only among those
+  who have the same blocks.
 - Trials are numbered through the whole list, and not from 1 in each block.
 - CSV files are UTF-8 with LF line ends, and levels are written as they are.
 - The folder that holds `--out` has to exist.
-- A design's size is limited only by memory, at about 200 MB for a participant with a million trials.
+- A design's size is limited only by memory, at about 200 MB for a participant with a million trials,
+  or 900 MB if they're all different.

@@ -62,6 +62,9 @@ In a rule, `and` joins factors, as in `same color and word` or `color = red and 
 **Rules hold within each block, and start afresh in the next.** A full rotation has every group with
 every item list in every block order.
 
+Blocking by a rotated condition and by something nested in the items can give some of a group's
+participants more blocks than others. No order balances that, so it needs `block order fixed`.
+
 ## When there's no legal order
 
 Nothing is written, and the message names the participant and the block. It says whether no order
@@ -73,21 +76,40 @@ couldn't be written.
 
 ## How sure it is
 
-Proved:
-- Arranging a participant's blocks never loses or adds a trial, or moves one to another block.
-- Once a combination's count is worked out, it's listed exactly that many times.
-- Whole laps of the Latin square that rotates the items visit each of its places equally.
-- A block order never has a block twice, and a group's turns in a rotation never repeat a pair of
-  item list and block order.
+The proofs start from the design as it was read, and end at a participant's list before it's written
+as CSV. They're about the lists that get made, so they don't show that a design is accepted, or that
+the program never stops with an error. src/promises.stet has the main claims.
 
-Checked on every run: each finished block is tested against every rule, by code that's separate
-from the search. That check itself is only tested.
+Proved:
+- A list has each trial exactly as often as its weights, `repeat` and `rounds` multiply out to, and
+  none that the nesting or the participant's group rules out. If items are rotated, each is in just
+  the one condition that the Latin square gives it.
+- Each list shares out a set of rotated items among its conditions by their weights.
+- Over whole rotations, in every group, each item is in each of its conditions equally, or in
+  proportion to their weights.
+- Over whole rotations, in every group, each block comes in each position equally, unless the order
+  is fixed. Each trial is in a block with its own levels.
+- A rotation has each group as often as its weights say, with every item list in every block order.
+- Arranging a participant's blocks never loses or adds a trial, or moves one to another block.
+- A list is made from just the design, the seed, the participant's number and `--max-steps`. The
+  same list is then passed on to the balance table and to the CSV.
+- The program changes no file except by the library calls that save a new folder.
+
+Checked on every run: each finished block is tested against every order rule, by code that's
+separate from the search. That check is proved to pass just the orders that keep the rules.
 
 Only tested:
-- Reading the design, working out the counts, and applying the squares to items and blocks. Full
-  rotations of generated designs are compared with a separate model.
-- That the search finds orders, and says that none exists only when that's so. It's compared with
-  trying every order of small blocks.
+- Reading the design, and which designs are refused, such as those whose items differ in their
+  number of trials. Generated designs are compared with a separate model. They have three factors of
+  up to three levels, items and a factor nested in those, and up to three order rules.
+- That items are rotated in one set for each combination of the levels that they're nested in, and
+  that a round has just one block for each combination. The same model checks these.
+- That in a balanced order each block comes right after each other equally often, among those of a
+  group's participants who have the same blocks.
+- That the search finds orders, and says that none exists or blames one rule only when that's so.
+  It's compared with trying every order of small blocks, by a judge that shares no code with it.
 - That orders are well mixed. They're close to uniform in the tested cases, but that isn't guaranteed.
-- The CSV files, the balance table, and that a seed gives the same lists again.
+- That every participant's list is written, and what the CSV files and the balance table say. The
+  table is compared with a recount of the saved lists of generated designs.
+- That a higher `--max-steps` changes no list. One test pins a seed's list against later changes.
 - That the folder appears whole or not at all, even after a crash, and is never overwritten.
