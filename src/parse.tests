@@ -66,3 +66,8 @@ test "mistakes in rules" {
   expect refusal(factors + "never same = yes and same = no then same = no")
     == "2: a trial has only one level of 'same'"
 }
+
+test "levels that start with # aren't dropped from a list that goes over several lines" {
+  expect refusal("within color: white,\n  #ff0000, #00ff00,\n  black")
+    == "2: put a space after # for a comment, or quote the level"
+}
