@@ -71,3 +71,37 @@ test "levels that start with # aren't dropped from a list that goes over several
   expect refusal("within color: white,\n  #ff0000, #00ff00,\n  black")
     == "2: put a space after # for a comment, or quote the level"
 }
+
+// Among them are all the ways for a level to look like something else.
+table Spelling | written: Str | level: Str {
+  word         | "red"        | "red"
+  keyword      | "repeat"     | "repeat"
+  weighted     | "blue*2"     | "blue"
+  sharp        | "C#"         | "C#"
+  hex_color    | "#ff0000"    | "#ff0000"
+  quoted_hash  | `"# 1"`      | "# 1"
+  quoted_comma | `","`        | ","
+}
+
+// What may come after a colon or a comma.
+table Break    | written: Str {
+  space        | " "
+  new_line     | "\n"
+  indented     | "\r\n\t "
+  blank_line   | "\n\n"
+  comment      | " # why, and how\n"
+  comment_line | "\n  # old,\n#\n  "
+}
+
+test "however a list is laid out, it has every level that was written or is refused" (
+  drawn: List<(Break, Spelling)>,
+) {
+  entries = drawn.group_by(entry => entry.1).map((_, alike) => alike[0])
+  text = "within a:" + entries.map(((gap, level)) => gap.written + level.written).join(",")
+  design = parse(text) catch _ {
+    expect entries.is_empty() or entries.any(entry => entry.1 is :hex_color)
+    return
+  }
+
+  expect design.factors[0].levels == entries.map(entry => "{entry.1.level}")
+}
