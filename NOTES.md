@@ -34,7 +34,9 @@
 - Nesting doesn't even out the parent's levels: a list with twice the words gets twice the trials.
 - A name that's used under two parent levels is the same to a rule, but is rotated as two items.
 - Names are compared exactly, so Red isn't red. No factor may be named participant, block or trial.
-- Inside quotes, two quotes stand for one. A comment after other text needs a space after its #.
+- Inside quotes, two quotes stand for one.
+- A comment needs a space after its #, unless it has a line to itself between statements. So a level
+  such as #ff0000 in a list is refused until it's quoted, and is never taken for a comment.
 - With several `blocks by` factors, the one that's declared first changes slowest in the written order.
 - Each round has the same block order. Which block follows which is balanced only within a round.
 - If item lists differ in which blocks they have, which follows which is balanced only among those

@@ -20,7 +20,7 @@ const symbols = ascii_set(":,=*")
 pub fn statements(text: Str) -> List<Statement> {
   var found = List<Statement>(), pending = List<Token>()
   for index, line in text.trim_prefix("\u{feff}").lines() {
-    pending.append(split_line(line, index + 1))
+    split_line(line, index + 1, edit pending)
     if pending.last() is some(last) and not (last.is_mark(",") or last.is_mark(":")) {
       found.push(Statement { tokens: replace(edit pending, []) })
     }
@@ -30,18 +30,19 @@ pub fn statements(text: Str) -> List<Statement> {
   found
 }
 
-fn split_line(text: Str, line: Int) -> List<Token> {
+// Adds the line's tokens to those that its statement has from earlier lines.
+fn split_line(text: Str, line: Int, edit tokens: List<Token>) {
   if text.chars.any(c => c < ' ' and c != '\t') {
     fail Mistake { line, message: "this line has a control character in it" }
   }
 
-  var scanner = scan.new(text), tokens = List<Token>()
+  var scanner = scan.new(text)
   loop {
     _ = scanner.eat_chars_while(c => is_space(c))
-    first = scanner.peek_byte() else return tokens
+    first = scanner.peek_byte() else return
     if scanner.eat("#") {
       // Guessing whether #ff0000 is a comment could drop a level without a word.
-      if tokens.is_empty() or is_space(scanner.peek() else ' ') { return tokens }
+      if tokens.is_empty() or is_space(scanner.peek() else ' ') { return }
       fail Mistake { line, message: "put a space after # for a comment, or quote the level" }
     } else if scanner.eat("\"") {
       tokens.push(Token { kind: :quoted, text: rest_of_quoted(edit scanner, line), line })
