@@ -106,6 +106,19 @@ test "a fixed order is the one that's written for the participant's group" {
   expect (plan.order_of(1), plan.order_of(2)) == ("x y", "y z x")
 }
 
+test "the blocked factor that's declared first changes slowest, even if another is nested" {
+  plan = Plan(parse("""
+    within material: words, pictures
+    within phase: study, recall
+    within set in material = words: nouns, verbs
+    within set in material = pictures: faces
+    blocks by phase, set
+    block order fixed
+    """))
+  expect plan.order_of(1)
+    == "study-nouns study-verbs study-faces recall-nouns recall-verbs recall-faces"
+}
+
 test "there's no block for a condition that an item doesn't have" {
   plan = Plan(parse("within w: a, b\nwithin c: 1, 2\nrotate w over c\nblocks by w, c"))
   expect plan.order_of(1) == "a-1 b-2"
