@@ -119,6 +119,37 @@ test "the blocked factor that's declared first changes slowest, even if another 
     == "study-nouns study-verbs study-faces recall-nouns recall-verbs recall-faces"
 }
 
+// Each factor has two levels, or two under each level of its parent. All the names are written in
+// alphabetical order.
+fn nested_factors(parents: [Int?], shares_names: Bool) -> Text {
+  var text = "", levels = List<List<Text>>()
+  for id, parent in parents {
+    var own = Set<Text>()
+    outer: List<Text> = if parent is some(at) { levels[at] } else { [""] }
+    for under in outer {
+      stem = if shares_names { "" } else { under[..] }
+      place = if parent is some(at) { " in f{at} = {under}" } else { "" }
+      text += "within f{id}{place}: {stem}a, {stem}b\n"
+      own.extend(["{stem}a", "{stem}b"])
+    }
+
+    levels.push(own.keys())
+  }
+
+  text
+}
+
+test "however factors are nested, a fixed order goes by the first blocked one, then the next" {
+  parents: List<Int?> = [none, each(none, 0), each(none, 0, 1), each(none, 0, 1, 2)]
+  factors = nested_factors(parents, shares_names: each(false, true))
+  for subset in 1..16 {
+    blocked = [3, 2, 1, 0].filter(id => subset / 2.pow(id) % 2 == 1).map(id => "f{id}")
+    plan = Plan(parse(factors + "blocks by {blocked.join(", ")}\nblock order fixed"))
+    order = plan.blocks(plan.seat(1)).map(block => plan.design.level_names(block.levels))
+    expect order == order.sorted()
+  }
+}
+
 test "there's no block for a condition that an item doesn't have" {
   plan = Plan(parse("within w: a, b\nwithin c: 1, 2\nrotate w over c\nblocks by w, c"))
   expect plan.order_of(1) == "a-1 b-2"
