@@ -4,7 +4,7 @@ part plan_terms, proofs/plan
 import ./block_order { each_round_has_every_block }
 import ./crossing { Cell, complete, cross, listed, owed, spell_out }
 import ./demand { demand, level_in, nothing_chosen }
-import ./design { Combination, Design, only }
+import ./design { Combination, Design, FactorId, only }
 import ./items { Pool }
 import ./latin
 import ./sums
@@ -190,7 +190,7 @@ pub fn Plan.workload(self, group: Group, item_list: Size) -> (Int, Int) {
   )
 }
 
-// The blocks come in the order in which the design lists their levels, whatever the item list.
+// The blocks come in the written order, whatever the item list.
 fn cells_by_block(
   design: Design,
   group: Group,
@@ -204,15 +204,11 @@ fn cells_by_block(
     every cell in cells { belongs(design, cell.combination, levels) }
   }
 
-  deciding = design.factors_where(
-    id => design.factors[id].role is :within
-      and design.blocked_by.any(blocked => blocked == id or design.is_nested_in(blocked, id))
-  )
   var blocks = Map<Combination, List<Cell>>()
-  for cell in cross(design, Cell { combination: group.levels }, deciding) {
+  for levels in written_order(design, group) {
     invariant every _, cells in blocks { cells.is_empty() }
 
-    blocks[only(cell.combination, design.blocked_by)] = []
+    blocks[levels] = []
   }
 
   all = cells_for(design, group, item_list)
@@ -232,6 +228,29 @@ fn cells_by_block(
 
   blocks.retain((_, cells) => not cells.is_empty())
   blocks.map((levels, cells) => (levels, cells))
+}
+
+// The levels of each block that this group could have, in the order that the design lists them.
+fn written_order(design: Design, group: Group) -> List<Combination> {
+  deciding = design.factors_where(
+    id => design.factors[id].role is :within
+      and design.blocked_by.any(blocked => blocked == id or design.is_nested_in(blocked, id))
+  )
+  crossed = cross(design, Cell { combination: group.levels }, deciding)
+  blocks = Set.of(crossed.map(cell => only(cell.combination, design.blocked_by)))
+
+  // A parent that isn't blocked was crossed too, and may have split up an earlier factor's blocks.
+  gathered(blocks.keys(), design.blocked_by)
+}
+
+// Brings together those that share a level of the first factor, then of the next within them, and
+// so on. The levels keep the order in which they first come.
+fn gathered(combinations: [Combination], factors: [FactorId]) -> List<Combination> {
+  first = factors.first() else return combinations
+  combinations
+    .group_by(levels => levels[first])
+    .values()
+    .flat_map(own => gathered(own, factors[1..]))
 }
 
 // Every distinct trial of a participant, with its count.
