@@ -36,6 +36,13 @@ test "check gives a range if the groups differ" with scenarios {
   })
 }
 
+test "a group with a weight is still one group" with scenarios {
+  with_design("between g: patients, controls*2\nwithin w: a, b\nblocks by w", () => {
+    expect run_command("check d").stdout.lines()[0]
+      == "Full rotation: 6 participants (3 places in 2 groups x 1 item list x 2 block orders)"
+  })
+}
+
 test "check counts more trials than would fit in memory" with scenarios {
   with_design("within w: a, b\nrepeat 1000000\nrounds 1000000", () => {
     expect run_command("check d").stdout.ends_with("participant: 2000000000000\n")
