@@ -2,7 +2,7 @@
 import server/scenarios {
   CommandResult, check_all_or_nothing, check_concurrent, read_file, run_command,
 }
-import ./lists { Row, accepted, affordable, read_rows }
+import ./lists { Row, accepted, affordable, full_rotation, read_rows }
 import ./model { Study }
 import ./recount { read_tables, recount }
 
@@ -141,6 +141,29 @@ test "the balance table agrees with a recount of the saved lists" (
   study = accepted(affordable(drawn, 5000))
   with_lists(study, participants, lists => {
     expect read_tables(saved("o/balance.txt")) == recount(study, lists)
+  })
+}
+
+fn range_of(counts: [Int]) -> Text {
+  (least, most) = (counts.sorted()[0], counts.sorted()[counts.size - 1])
+  if least == most { "{most}" } else { "{least} to {most}" }
+}
+
+test "the sizes that check and balance.txt give are those of a full rotation's lists" (drawn: Study)
+    with scenarios {
+  study = accepted(affordable(drawn, 2000))
+  rotation = full_rotation(study)
+  groups = Set.of(rotation.map(rows => study.group(rows[0].levels))).size
+  with_lists(study, 1, _ => {
+    report = run_command("check d").stdout
+    [sizes, blocks, trials] = report.lines() else panic("check prints three lines")
+    expect sizes.starts_with("Full rotation: {rotation.size.with_commas()} participant")
+    expect ["(", " "].any(before => sizes.contains("{before}{groups} group"))
+    expect blocks.ends_with(
+      ": " + range_of(rotation.map(rows => Set.of(rows.map(row => copy row.block)).size))
+    )
+    expect trials.ends_with(": " + range_of(rotation.map(rows => rows.size)))
+    expect saved("o/balance.txt").lines()[2] == sizes
   })
 }
 
