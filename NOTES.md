@@ -24,7 +24,8 @@
 7. I get all of my lists or none of them, and lists that I already have are never overwritten.
 
 ## Other rules
-- Participants go to the groups in turn, not at random. A group of weight 2 takes two in a row.
+- Participants go to the groups in turn, not at random. A group of weight 2 takes two in a row,
+  and the size of a rotation counts it as one group with two places.
 - The seed decides only the order of trials within blocks. In the first item list, items go to the
   conditions in the order they're written.
 - A design has at most one `rotate` line. Items that can't fill their conditions evenly, or that

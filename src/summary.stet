@@ -13,9 +13,17 @@ pub fn Spread.wording(self) -> Text {
   if @least == @most { "{@most}" } else { "{@least} to {@most}" }
 }
 
+// A group of weight 2 has two places.
+fn groups_wording(plan: Plan) -> Text {
+  places = plan.groups.size
+  distinct = Set.of(plan.groups.map(group => copy group.levels)).size
+  groups = distinct.with_noun("group", "groups")
+  if places == distinct { groups } else { "{places.with_commas()} places in {groups}" }
+}
+
 pub fn rotation_line(plan: Plan) -> Text {
   parts = [
-    plan.groups.size.with_noun("group", "groups"),
+    groups_wording(plan),
     plan.item_lists.with_noun("item list", "item lists"),
     plan.block_orders.with_noun("block order", "block orders"),
   ]
