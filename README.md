@@ -65,6 +65,10 @@ every item list in every block order.
 Blocking by a rotated condition and by something nested in the items can give some of a group's
 participants more blocks than others. No order balances that, so it needs `block order fixed`.
 
+**Rotation doesn't look at what's nested in an item.** If each word has a right answer nested in it,
+a participant may get all the "yes" words in red, and the balance table won't show it. To give each
+participant every answer in every color, nest the words in the answer instead.
+
 ## When there's no legal order
 
 Nothing is written, and the message names the participant and the block. It says whether no order
