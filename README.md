@@ -87,10 +87,10 @@ the program never stops with an error. src/promises.stet has the main claims.
 Proved:
 - A list has each trial exactly as often as its weights, `repeat` and `rounds` multiply out to, and
   none that the nesting or the participant's group rules out. If items are rotated, each is in just
-  the one condition that the Latin square gives it.
+  one condition. A word that's written in two sets counts as two items.
 - Each list shares out a set of rotated items among its conditions by their weights.
-- Over whole rotations, in every group, each item is in each of its conditions equally, or in
-  proportion to their weights.
+- Over whole rotations, in every group, each item is given each of its conditions equally often, or
+  in proportion to their weights. A condition with more levels nested in it still has more trials.
 - Over whole rotations, in every group, each block comes in each position equally, unless the order
   is fixed. Each trial is in a block with its own levels.
 - A rotation has each group as often as its weights say, with every item list in every block order.
@@ -108,12 +108,13 @@ Only tested:
   up to three levels, items and a factor nested in those, and up to three order rules.
 - That items are rotated in one set for each combination of the levels that they're nested in, and
   that a round has just one block for each combination. The same model checks these.
+- That a fixed block order is the one that was written.
 - That in a balanced order each block comes right after each other equally often, among those of a
   group's participants who have the same blocks.
 - That the search finds orders, and says that none exists or blames one rule only when that's so.
   It's compared with trying every order of small blocks, by a judge that shares no code with it.
 - That orders are well mixed. They're close to uniform in the tested cases, but that isn't guaranteed.
-- That every participant's list is written, and what the CSV files and the balance table say. The
-  table is compared with a recount of the saved lists of generated designs.
+- That every participant's list is written, and what `check`, the CSV files and the balance table
+  say. The sizes and the table are compared with a recount of the lists of generated designs.
 - That a higher `--max-steps` changes no list. One test pins a seed's list against later changes.
 - That the folder appears whole or not at all, even after a crash, and is never overwritten.
