@@ -1,43 +1,37 @@
 # Notes
 
 ## Open questions
-- Should what's nested in an item be balanced against the conditions for each participant? It's
-  balanced only over a rotation. If the words' answers are written yes, no, yes, no and the words are
-  rotated over two colors, the color gives away the answer to every participant, and the balance
-  table doesn't show it. Nesting the words in the answer avoids that. The program could instead warn
-  of such a design, or deal the items by their answers, which would change its lists.
-- Should a condition get more trials because more is nested in it? With three shades of red and one
-  of green, each rotated word has three red trials for each green one, as the balance table shows.
-  SPEC.md's "equally" then holds of the shades and not of the colors. The design could be refused.
-- Is a name that's under two parent levels one item or two? It's rotated as two, so a word that's in
-  two lists by mistake is seen twice, perhaps in different conditions, with no warning. Refusing it
-  would also rule out using the same words in two tasks.
-- Should a design have a largest size? SPEC.md gives none, so a count that's mistyped by several
-  digits runs out of memory, with exit code 102 and no lists. `check` shows such a count safely,
-  except for a weight on a between factor.
-- Should an order rule reach from the end of one block to the start of the next? SPEC.md doesn't
-  say. Blocks usually have a break between them, and "no three alike" could never hold in a design
-  that's blocked by the same factor, so a rule holds within each block and starts afresh in the next.
-- May a study stop partway through a rotation? Its items can't then be balanced. The lists are
-  written if `--participants` asks for it, with a warning that's repeated in the balance table.
-- What if rotating the items gives some of a group's participants more blocks than others? That can
-  happen when a design is blocked both by a rotated condition and by something nested in the item.
-  No orders can then keep rule 4, so the design is refused unless its block order is fixed.
-- Should rule 4 hold across groups that have different numbers of blocks? It can't, since a group
-  with two blocks has no third position. Such a design is accepted, and each group is balanced by
-  itself, as the balance table shows it.
+None.
 
 ## What must always hold
 1. Each of my participants gets each combination exactly as often as my design demands.
 2. Over a full rotation, each item appears equally in every condition assigned to it, in every group.
 3. No list breaks one of my order rules. If no legal order is found I'm told so, and I'm only told
    that none exists when that's true.
-4. Over a full rotation, each block comes in each position equally often, unless I fixed the order.
+4. Over a full rotation, each block comes in each position equally often within each group, unless I
+   fixed the order.
 5. The same design and seed give a participant the same list, however many others I ask for.
 6. The balance table shows what's really in the lists.
 7. I get all of my lists or none of them, and lists that I already have are never overwritten.
+8. I'm warned of an uneven factor, or of a name that's met in two sets, exactly when a full
+   rotation's lists have one. A warning changes no list and no exit code.
+9. A design within the limits gets the same lists from the same seed as it did before there were any.
+10. A design over a limit is refused, and never crashes the program. The limits are 1,000,000 trials
+    for a participant and 1,000,000 participants in a full rotation.
 
 ## Other rules
+- An order rule starts afresh in each block.
+- A partial rotation is written, with its warning, which comes before any others.
+- Item lists that differ in their number of blocks need a fixed order.
+- Block positions are balanced within each group, so groups may differ in their number of blocks.
+- A condition with more levels nested in it has more of an item's trials, as one with a weight does.
+- Whether a factor is uneven goes by items and not by trials. An item that has several of its levels
+  counts once for each, whatever their weights.
+- An uneven factor's table names a set by the levels that its items or its conditions are nested in,
+  so groups that have the same set share its rows. A condition that the set doesn't have shows 0.
+- A build that writes no lists gives no warnings.
+- A design that's over both limits is told of just one. So is one that's over a limit and also has
+  items or blocks that can't be balanced.
 - Participants go to the groups in turn, not at random. A group of weight 2 takes two in a row,
   and the size of a rotation counts it as one group with two places.
 - The seed decides only the order of trials within blocks. In the first item list, items go to the
@@ -60,7 +54,6 @@
   it can't be given as `.` or as a link.
 - A build that's killed or runs out of memory leaves a hidden folder, .partial-tree-of-NAME, beside
   `--out`. The next build to the same place removes it.
-- A design's size is limited only by memory, at about 200 MB for a participant with a million trials,
-  or 900 MB if they're all different.
+- A participant with a million trials takes about 200 MB, or 900 MB if they're all different.
 - A gap of hundreds of trials is slow. A participant takes about 1 s with a gap of 300 in a block of
   1,200 trials, and 5 s with a gap of 900 in a block of 2,000.
