@@ -43,10 +43,34 @@ test "a group with a weight is still one group" with scenarios {
   })
 }
 
-test "check counts more trials than would fit in memory" with scenarios {
-  with_design("within w: a, b\nrepeat 1000000\nrounds 1000000", () => {
-    expect run_command("check d").stdout.ends_with("participant: 2000000000000\n")
+const too_many_trials = "the design passes the limit of 1,000,000 trials for a participant"
+const too_many_people = "the design passes the limit of 1,000,000 participants in a full rotation"
+
+fn expect_too_large(design: Str, message: Str) {
+  with_design(design, () => {
+    expect run_command("check d") == refused(2, message)
+    expect run_command("build d --seed 1 --out o --participants 1") == refused(2, message)
+    expect read_file("o/design.txt") is none
   })
+}
+
+fn two_level_factors(role: Str, count: Int) -> Text {
+  List.filled_by(count, number => "{role} f{number}: a, b\n").join("")
+}
+
+test "a design with too many trials is refused" with scenarios {
+  design = each(
+    "within c: a, b\nrepeat 250001\nrounds 2",
+    "within c: a, b\nrepeat 2000000000",
+    "within w: a, b\nrepeat 1000000\nrounds 1000000",
+    two_level_factors("within", 30),
+  )
+  expect_too_large(design, too_many_trials)
+}
+
+test "a design with too many groups is refused" with scenarios {
+  design = each("between g: a*2000000000, b\nwithin c: a, b", two_level_factors("between", 30))
+  expect_too_large(design, too_many_people)
 }
 
 test "a design that can't be read" with scenarios {
