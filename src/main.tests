@@ -191,6 +191,24 @@ test "the sizes that check and balance.txt give are those of a full rotation's l
   })
 }
 
+test "any study is allowed up to the limit on trials, and refused past it" (drawn: Study)
+    with scenarios {
+  study = accepted(affordable(drawn, 2000))
+  longest = full_rotation(study).map(rows => rows.size).max() else panic("a rotation isn't empty")
+  weight = 1_000_000 / longest
+  with_design(study.design() + "within extra: a*{weight}", () => {
+    expect run_command("check d").stdout.lines()[2].ends_with(" {longest * weight}")
+  })
+
+  expect_too_large(study.design() + "within extra: a*{weight + 1}", too_many_trials)
+}
+
+test "any study is refused once its rotation is past the limit" (drawn: Study) with scenarios {
+  study = accepted(affordable(drawn, 2000))
+  weight = 1_000_000 / full_rotation(study).size
+  expect_too_large(study.design() + "between extra: a*{weight + 1}", too_many_people)
+}
+
 test "asking for more participants changes no earlier list" (
   drawn: Study,
   participants: Headcount,

@@ -31,6 +31,7 @@ pub type Plan {
 }
   claim @groups.size >= 1 and @item_lists >= 1 and @block_orders >= 1
   claim @rotation_size == @groups.size * @item_lists * @block_orders
+  claim @rotation_size <= 1_000_000
   claim every group in @groups {
     every pool in group.pools { @item_lists % pool.conditions.size == 0 }
   }
