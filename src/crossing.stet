@@ -134,24 +134,3 @@ pub fn spell_out(cells: [Cell]) -> List<Combination> {
 
   combinations
 }
-
-// True if no count of this design's trials can overflow, whichever factors are crossed.
-pub fn is_countable(design: Design) -> Bool {
-  var multipliers: List<i128> = [design.repeats, design.rounds]
-  for factor in design.factors {
-    var heaviest: i128 = 0
-    for _, choices in factor.choices {
-      heaviest = max(heaviest, choices.sum(choice => i128(choice.weight)))
-    }
-
-    multipliers.push(heaviest)
-  }
-
-  var product: i128 = 1
-  for multiplier in multipliers {
-    if multiplier > Size.largest() / product { return false }
-    product *= multiplier
-  }
-
-  true
-}

@@ -4,9 +4,10 @@ import file_trees
 import io
 import system
 import ./arrange
+import ./limits { TooLarge }
 import ./output { Request }
 import ./parse { parse }
-import ./plan { Plan, TooLarge }
+import ./plan { Plan }
 import ./session { Stuck }
 import ./summary
 import ./tokens { Count, Mistake }
@@ -49,7 +50,7 @@ fn compile(source: Str) -> Plan {
   Plan(parse(source)) catch e {
     message = match e {
       Mistake(mistake) => "line {mistake.line}: {mistake.message}"
-      TooLarge(_) => "the design has more trials or participants than can be counted"
+      TooLarge(passed) => "the design passes {passed.limit}"
     }
 
     fail Failure { trouble: :bad_input, message }

@@ -7,11 +7,9 @@ import ./demand { demand, level_in, nothing_chosen }
 import ./design { Combination, Design, FactorId, only }
 import ./items { Pool }
 import ./latin
+import ./limits { common_multiple, product }
 import ./sums
 import ./tokens { Count, Mistake }
-
-// The design has more trials or participants than can be counted.
-pub data TooLarge {}
 
 // A combination of the between factors, and the items that go with it.
 pub data Group { levels: Combination, pools: List<Pool> }
@@ -45,7 +43,7 @@ pub fn Plan.new(take design: Design) -> Plan {
     identical(result.design, old design) and has_every_group(result.design, result.groups)
   }
 
-  if not crossing.is_countable(design) { fail TooLarge {} }
+  limits.check(design)
 
   groups = make_groups(design)
   if groups.is_empty() { panic("every factor has a level") }
@@ -108,24 +106,6 @@ fn uneven_blocks(design: Design, blocks: Size, others: Size) -> Mistake {
   }
 }
 
-fn product(a: Size, b: Size) -> Size { Size.of(i128(a) * b) else fail TooLarge {} }
-
-fn common_multiple(periods: [Size]) -> Size {
-  require periods.all(period => period >= 1)
-  claim if succeeds {
-    result >= 1 and every period in periods { result % period == 0 }
-  }
-
-  var multiple: Size = 1
-  for period in periods {
-    missing = period / multiple.gcd(period)
-
-    multiple = product(multiple, missing)
-  }
-
-  multiple
-}
-
 // Participants are numbered from 1. They go to the groups in turn.
 pub fn Plan.seat(self, participant: Count) -> Seat {
   claim (result.group, result.item_list, result.block_order) == @seat_at(participant - 1)
@@ -181,8 +161,7 @@ pub fn Plan.blocks(self, seat: Seat) -> List<Block> {
   blocks
 }
 
-// How many blocks and trials a participant has. It doesn't list them, so that a mistyped count can
-// be seen before it fills the memory.
+// How many blocks and trials a participant has, without listing them.
 pub fn Plan.workload(self, group: Group, item_list: Size) -> (Int, Int) {
   written = cells_by_block(@design, group, item_list)
   (

@@ -1,3 +1,4 @@
+import ./limits { TooLarge }
 import ./parse { parse }
 
 fn Plan.trials_of(self, participant: Count) -> List<Combination> {
@@ -35,7 +36,7 @@ test "a nested level appears only under its parent" {
 test "a design that's too large to count is refused" {
   huge = Int.max_value()
   text = each("within a: x*{huge}, y*{huge}", "within a: x*4000000000\nrepeat 4000000000")
-  expect Plan(parse(text)) fails TooLarge {}
+  expect Plan(parse(text)) fails TooLarge.trials
 }
 
 test "items move on by one condition in each item list, within each group" {
