@@ -65,6 +65,11 @@ pub fn Design.is_nested_in(self, inner: FactorId, outer: FactorId) -> Bool {
   }
 }
 
+// These factors and all that they're nested in, with each parent before what's nested in it.
+pub fn Design.with_ancestors(self, factors: [FactorId]) -> List<FactorId> {
+  @factors_where(id => factors.any(inner => inner == id or @is_nested_in(inner, id)))
+}
+
 // True for the factor whose levels are rotated, and for those that are nested in it.
 pub fn Design.is_item(self, id: FactorId) -> Bool {
   @rotation is some(rotation) and (id == rotation.item or @is_nested_in(id, rotation.item))

@@ -1,5 +1,7 @@
 // Refuses a design that's too large, before anything is expanded that could fill the memory.
-import ./design { Design, FactorId, LevelId }
+import ./crossing { Cell, cross }
+import ./design { Combination, Design, FactorId, LevelId, only }
+import ./items
 import ./tokens { Count }
 
 const most_trials = 1_000_000
@@ -99,4 +101,51 @@ fn measure(design: Design) -> Extent {
   outermost.crossed_with(Extent(1, 1, i128(design.repeats) * design.rounds))
 }
 
-pub fn check(design: Design) { _ = measure(design) }
+// Each kind of group, as far as its blocks go. Any other between factor has its first level.
+fn sample_groups(design: Design) -> List<Combination> {
+  var shaping = copy design.blocked_by
+  if design.rotation is some(rotation) { shaping += [rotation.item] + rotation.over }
+
+  between = design.factors_where(id => design.factors[id].role is :between)
+  deciding = design.with_ancestors(shaping).filter(id => between.has(id))
+  cross(design, Cell { combination: design.blank() }, deciding).map(cell => {
+    var group = copy cell.combination
+    for id in between {
+      if group[id] is none { group[id] = design.choices_in(group, id)[0].level }
+    }
+
+    group
+  })
+}
+
+// The blocks of a group's first item list. It crosses only the factors that decide them.
+fn count_blocks(design: Design, group: Combination) -> Size {
+  var dealt: List<Cell> = [Cell { combination: group }]
+  if design.rotation is some(rotation) {
+    dealt = items.pools(design, rotation, group).flat_map(pool => pool.deal(0))
+  }
+
+  deciding = design.with_ancestors(design.blocked_by)
+  var blocks = Set<Combination>()
+  for start in dealt {
+    for cell in cross(design, start, deciding.filter(id => start.combination[id] is none)) {
+      _ = blocks.add(only(cell.combination, design.blocked_by))
+    }
+  }
+
+  blocks.size
+}
+
+pub fn check(design: Design) {
+  extent = measure(design)
+  if design.blocked_by.is_empty() or design.block_order is :fixed { return }
+
+  // Levels with the same name share a block, so the blocks have to be listed to be counted. That's
+  // safe now that the groups and each one's trials are known to be within the limits.
+  var block_orders: Size = 1
+  for group in sample_groups(design) {
+    period = design.block_order.period(count_blocks(design, group))
+    block_orders = common_multiple([block_orders, period])
+    _ = product(extent.places * extent.item_lists, block_orders)
+  }
+}

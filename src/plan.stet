@@ -212,10 +212,8 @@ fn cells_by_block(
 
 // The levels of each block that this group could have, in the order that the design lists them.
 fn written_order(design: Design, group: Group) -> List<Combination> {
-  deciding = design.factors_where(
-    id => design.factors[id].role is :within
-      and design.blocked_by.any(blocked => blocked == id or design.is_nested_in(blocked, id))
-  )
+  deciding =
+    design.with_ancestors(design.blocked_by).filter(id => design.factors[id].role is :within)
   crossed = cross(design, Cell { combination: group.levels }, deciding)
   blocks = Set.of(crossed.map(cell => only(cell.combination, design.blocked_by)))
 

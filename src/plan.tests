@@ -82,6 +82,16 @@ test "items that can't fill their conditions evenly are refused" {
   }
 }
 
+test "items that can't fill their conditions are named by their whole group" {
+  design = "between h: l, r\nbetween g: p, q\nwithin w in g = p: a, b\nwithin w in g = q: a"
+  expect Plan(
+    parse(design + "\nwithin c: 1, 2\nrotate w over c" + each("", "\nblocks by c"))
+  ) fails Mistake {
+    message: "'w' has 1 item in l / q, but needs a multiple of 2 to fill its conditions evenly",
+    ..,
+  }
+}
+
 test "block orders are crossed with item lists" {
   plan = Plan(parse("within w: a, b\nwithin c: 1, 2\nrotate w over c\nblocks by c"))
   expect plan.rotation_size == 4
