@@ -12,7 +12,7 @@ pub table TooLarge | limit: Str {
   participants     | "the limit of 1,000,000 participants in a full rotation"
 }
 
-type Headcount = Int where 1 <= it <= most_participants
+pub type Headcount = Int where 1 <= it <= most_participants
 
 fn headcount(count: i128) -> Headcount { Headcount.of(count) else fail TooLarge.participants }
 

@@ -27,7 +27,7 @@ type Command =
 data Build {
   out: cli.File,  // a new or empty folder to write to
   seed: Int,  // the same seed gives the same lists
-  participants: Count?,  // how many lists to write, if not one full rotation
+  participants: limits.Headcount?,  // how many lists to write, if not one full rotation
   max_steps: Count = arrange.default_max_steps,  // how long to search for each block's order
 }
 
@@ -90,8 +90,14 @@ fn run(command: Command) {
   }
 }
 
+// The library's own words leave out the limit if the number has too many digits to read.
+fn reworded(problem: cli.Error) -> cli.Error {
+  if problem.reason is not :invalid or problem.name != "--participants" { return problem }
+  cli.invalid("trials", "--participants must be at least 1 and at most 1,000,000")
+}
+
 fn main() -> u8 {
-  command = cli.read<Command>("trials") catch e { return cli.report(e) }
+  command = cli.read<Command>("trials") catch e { return cli.report(reworded(e)) }
   run(command) catch failure {
     return io.report(failure.trouble.exit_code, "trials: {system.unquoted_line(failure.message)}")
   }

@@ -73,6 +73,27 @@ test "a design with too many groups is refused" with scenarios {
   expect_too_large(design, too_many_people)
 }
 
+test "a count that's too long to read is refused by its limit" with scenarios {
+  huge = "99999999999999999999"
+  expect_too_large(
+    each("within c: a*{huge}", "repeat {huge}\nwithin c: a", "rounds {huge}\nwithin c: a"),
+    "line 1: {huge} is too large for the limit of 1,000,000 trials for a participant",
+  )
+  expect_too_large(
+    "between g: a*{huge}",
+    "line 1: {huge} is too large for the limit of 1,000,000 participants in a full rotation",
+  )
+}
+
+test "build refuses no participants, or too many" with scenarios {
+  with_design(stroop, () => {
+    count = each("0", "1000001", "2000000000", "99999999999999999999")
+    expect run_command("build d --seed 1 --out o --participants {count}")
+      == refused(2, "--participants must be at least 1 and at most 1,000,000 (see --help)")
+    expect read_file("o/design.txt") is none
+  })
+}
+
 test "a design that can't be read" with scenarios {
   with_design("within a: x\nblocks by b", () => {
     expect run_command("check d") == refused(2, "line 2: no factor named 'b' has been declared")

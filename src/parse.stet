@@ -1,6 +1,7 @@
 // Reads a design. README.md describes the language.
 import ./block_order { BlockOrder }
 import ./design { Choice, Design, Factor, FactorId, LevelId, Role, Rotation }
+import ./limits { TooLarge }
 import ./rules { Likeness, Limit, Pattern, Rule }
 import ./tokens { Mistake, Statement }
 
@@ -76,6 +77,7 @@ fn declare(edit design: Design, take factor: Factor) -> FactorId {
 }
 
 fn read_choices(edit factor: Factor, edit statement: Statement) -> List<Choice> {
+  weighed: TooLarge = if factor.role is :between { :participants } else { :trials }
   var choices = List<Choice>(), listed = Set<LevelId>()
   loop {
     name = statement.name("a level")
@@ -85,7 +87,7 @@ fn read_choices(edit factor: Factor, edit statement: Statement) -> List<Choice> 
 
     choices.push(Choice {
       level,
-      weight: if statement.accept("*") { statement.count() } else { 1 },
+      weight: if statement.accept("*") { statement.count(weighed.limit) } else { 1 },
     })
 
     if not statement.accept(",") { return choices }
@@ -105,7 +107,7 @@ fn check_nesting_is_complete(design: Design, factor: Factor) {
 
 fn read_setting(edit design: Design, edit statement: Statement, edit given: Set<Text>) {
   if accept_once(edit statement, "repeat", edit given) {
-    design.repeats = statement.count()
+    design.repeats = statement.count(TooLarge.trials.limit)
   } else if accept_once(edit statement, "rotate", edit given) {
     design.rotation = read_rotation(design, edit statement)
   } else if accept_once(edit statement, "blocks by", edit given) {
@@ -114,7 +116,7 @@ fn read_setting(edit design: Design, edit statement: Statement, edit given: Set<
     design.block_order = BlockOrder.from_name(statement.name("an order"))
       else fail statement.mistake("a block order is balanced, latin or fixed")
   } else if accept_once(edit statement, "rounds", edit given) {
-    design.rounds = statement.count()
+    design.rounds = statement.count(TooLarge.trials.limit)
   } else if read_limit(design, edit statement) is some(limit) {
     design.rules.push(Rule { limit, line: statement.line(), wording: statement.wording() })
   } else {

@@ -112,13 +112,14 @@ pub fn Statement.name(edit self, wanted: Str) -> Text {
   token.text
 }
 
-pub fn Statement.count(edit self) -> Count {
+// `limit` names the one that a number with too many digits would pass, if there is one.
+pub fn Statement.count(edit self, limit: Str? = none) -> Count {
   text = @name("a number")
   if text.to_int() is some(number) and number >= 1 { return number }
   is_huge = text.to_int() is none and text.bytes.all(byte => byte.is_digit())
-  fail @mistake(
-    if is_huge { "{text} is too large" } else { "'{text}' isn't a whole number above 0" }
-  )
+  if not is_huge { fail @mistake("'{text}' isn't a whole number above 0") }
+  passed = limit else fail @mistake("{text} is too large")
+  fail @mistake("{text} is too large for {passed}")
 }
 
 pub fn Statement.finish(self, wanted: Str = "the end of the line") {
