@@ -75,6 +75,13 @@ pub fn Design.is_item(self, id: FactorId) -> Bool {
   @rotation is some(rotation) and (id == rotation.item or @is_nested_in(id, rotation.item))
 }
 
+// The factors whose levels name a set of rotated items: those that the items or their conditions
+// are nested in.
+pub fn Design.set_factors(self, rotation: Rotation) -> List<FactorId> {
+  rotated = rotation.over + [rotation.item]
+  @with_ancestors(rotated).filter(id => not rotated.has(id))
+}
+
 // The combination in which nothing has been chosen.
 pub fn Design.blank(self) -> Combination {
   claim result == nothing_chosen(self)

@@ -11,6 +11,7 @@ import ./plan { Plan }
 import ./session { Stuck }
 import ./summary
 import ./tokens { Count, Mistake }
+import ./warnings { Warnings }
 
 // Nothing is changed on disk except by the calls that save a whole new folder.
 claim never uses files except [
@@ -57,11 +58,18 @@ fn compile(source: Str) -> Plan {
   }
 }
 
+fn check(source: Str) {
+  plan = compile(source)
+  Console.print(summary.describe(plan).trim_end())
+  for warning in Warnings(plan).lines(plan.design) { Console.print(warning) }
+}
+
 fn build(source: Str, options: Build) {
   plan = compile(source)
   participants = options.participants else plan.rotation_size
   request = Request { participants, seed: options.seed, max_steps: options.max_steps }
-  output.write(options.out.path(), source, plan, request) catch e {
+  found = Warnings(plan)
+  output.write(options.out.path(), source, plan, request, found) catch e {
     fail match e {
       Stuck(stuck) => Failure {
         trouble: :no_order,
@@ -73,6 +81,7 @@ fn build(source: Str, options: Build) {
 
   Console.print("Wrote {participants.with_noun("trial list", "trial lists")}.")
   if summary.shortfall(plan, participants) is some(warning) { io.print_error(warning) }
+  for warning in found.lines(plan.design) { io.print_error(warning) }
 }
 
 fn why_not_saved(problem: error.Error) -> Text {
@@ -85,7 +94,7 @@ fn why_not_saved(problem: error.Error) -> Text {
 
 fn run(command: Command) {
   match command {
-    :check(file) => Console.print(summary.describe(compile(read_source(file))).trim_end())
+    :check(file) => check(read_source(file))
     :build(file, options) => build(read_source(file), options)
   }
 }

@@ -2,6 +2,7 @@
 import server/scenarios {
   CommandResult, check_all_or_nothing, check_concurrent, read_file, run_command,
 }
+import ./lexicon { Lexicon, Trial, read_trials }
 import ./lists { Row, accepted, affordable, full_rotation, read_rows }
 import ./model { Study }
 import ./recount { read_tables, recount }
@@ -265,6 +266,62 @@ test "part of a rotation gets a warning" with scenarios {
     expect result.exit_code == 0
     expect result.stderr.starts_with("Warning: the last rotation has only 1 of its 12 participants")
     expect saved("o/balance.txt").contains(result.stderr)
+  })
+}
+
+const giveaway = """
+  within word: cat, table, dog, chair
+  within answer in word = cat: yes
+  within answer in word = table: no
+  within answer in word = dog: yes
+  within answer in word = chair: no
+  within color: red, green
+  rotate word over color
+  """
+
+const uneven_answer =
+  "Warning: some participants get 'answer' unevenly across the conditions of 'word'.\n"
+
+test "a color that gives away the answer gets a warning" with scenarios {
+  with_design(giveaway, () => {
+    expect run_command("check d") == CommandResult {
+      stdout: """
+        Full rotation: 2 participants (1 group x 2 item lists x 1 block order)
+        Blocks for each participant: 1
+        Trials for each participant: 4
+        {uneven_answer}
+        """,
+    }
+
+    expect run_command("build d --seed 1 --out o --participants 4")
+      == CommandResult { stdout: "Wrote 4 trial lists.\n", stderr: uneven_answer }
+    expect saved("o/balance.txt").contains(uneven_answer)
+  })
+}
+
+// Builds all of a rotation, and reads its lists.
+fn build_rotation(folder: Str) -> List<List<Trial>> {
+  expect run_command("build d --seed 1 --out {folder}").exit_code == 0
+  participants = saved("{folder}/participants.csv").lines().size - 1
+  List.filled_by(participants, index => read_trials(saved_list(folder, index + 1)))
+}
+
+test "the warnings are those of a full rotation's lists, however many are built" (
+  lexicon: Lexicon,
+  participants: Headcount,
+) with scenarios {
+  with_design(lexicon.design(), () => {
+    rotation = build_rotation("all")
+    wanted = lexicon.warnings(rotation)
+    report = run_command("check d")
+    expect report.exit_code == 0 and report.stderr == ""
+    expect report.stdout.lines()[3..].join("\n") == wanted.join("\n")
+
+    built = run_command("build d --seed 1 --out o --participants {participants}")
+    partial = Int(participants % rotation.size != 0)
+    expect built.exit_code == 0
+    expect built.stderr.lines()[partial..].join("\n") == wanted.join("\n")
+    expect saved("o/balance.txt").cut_text("\n\n").0.lines()[3..] == built.stderr.lines()
   })
 }
 

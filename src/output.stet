@@ -7,11 +7,12 @@ import ./plan { Plan }
 import ./session
 import ./summary
 import ./tokens { Count }
+import ./warnings { Warnings }
 
 pub data Request { participants: Count, seed: Int, max_steps: Count }
 
 // Fails if the folder has anything in it, since those may be lists that people have already run.
-pub fn write(folder: Path, source: Str, plan: Plan, request: Request) {
+pub fn write(folder: Path, source: Str, plan: Plan, request: Request, found: Warnings) {
   // A list is made from the seed and its own number, and not from how many were asked for.
   claim before session.make(used, _, seed, max_steps) {
     identical(used, plan) and seed == request.seed and max_steps == request.max_steps
@@ -42,7 +43,7 @@ pub fn write(folder: Path, source: Str, plan: Plan, request: Request) {
       )
     }
 
-    add(edit tree, "balance.txt", heading(plan, request) + balance.tables(plan.design))
+    add(edit tree, "balance.txt", heading(plan, request, found) + balance.tables(plan.design))
     add(edit tree, "participants.csv", roster(plan, request.participants))
     add(edit tree, "design.txt", source)
   })
@@ -50,10 +51,11 @@ pub fn write(folder: Path, source: Str, plan: Plan, request: Request) {
 
 fn add(edit tree: TreeWriter, name: Str, text: Str) { tree.add_file(name, put => put(text)) }
 
-fn heading(plan: Plan, request: Request) -> Text {
+fn heading(plan: Plan, request: Request, found: Warnings) -> Text {
   var text =
     "Seed: {request.seed}\nParticipants: {request.participants}\n" + summary.rotation_line(plan)
   if summary.shortfall(plan, request.participants) is some(warning) { text += "{warning}\n" }
+  for warning in found.lines(plan.design) { text += "{warning}\n" }
   text
 }
 
