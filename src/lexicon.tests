@@ -102,8 +102,18 @@ pub fn Lexicon.uneven(self, rotation: [List<Trial>]) -> List<Text> {
   }))
 }
 
+fn Lexicon.repeated(self, rotation: [List<Trial>]) -> List<Text> {
+  @words().map(word => "w{word}").filter(word => rotation.any(trials => {
+    Set.of(trials.filter(trial => level(trial, "word") == word).map(trial => set_of(trial))).size
+      > 1
+  }))
+}
+
 pub fn Lexicon.warnings(self, rotation: [List<Trial>]) -> List<Text> {
-  @uneven(rotation).map(
+  uneven = @uneven(rotation).map(
     factor => "Warning: some participants get '{factor}' unevenly across the conditions of 'word'."
   )
+  names = @repeated(rotation).join(", ")
+  if names.is_empty() { return uneven }
+  uneven + ["Warning: some participants get these in more than one set of 'word': {names}."]
 }

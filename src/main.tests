@@ -202,7 +202,8 @@ test "the sizes that check and balance.txt give are those of a full rotation's l
   groups = Set.of(rotation.map(rows => study.group(rows[0].levels))).size
   with_lists(study, 1, _ => {
     report = run_command("check d").stdout
-    [sizes, blocks, trials] = report.lines() else panic("check prints three lines")
+    [sizes, blocks, trials] = report.lines()[..3] else panic("check prints three lines")
+    expect report.lines()[3..].all(line => line.starts_with("Warning: some participants get "))
     expect sizes.starts_with("Full rotation: {rotation.size.with_commas()} participant")
     expect ["(", " "].any(before => sizes.contains("{before}{groups} group"))
     expect blocks.ends_with(
@@ -296,6 +297,27 @@ test "a color that gives away the answer gets a warning" with scenarios {
     expect run_command("build d --seed 1 --out o --participants 4")
       == CommandResult { stdout: "Wrote 4 trial lists.\n", stderr: uneven_answer }
     expect saved("o/balance.txt").contains(uneven_answer)
+  })
+}
+
+test "a word that a participant gets from two lists gets a warning" with scenarios {
+  design = """
+    within list: animals, food
+    within word in list = animals: cat, lamb, dog, chicken
+    within word in list = food: chicken, bread, lamb, rice
+    within color: red, green
+    rotate word over color
+    """
+  with_design(design, () => {
+    expect run_command("check d") == CommandResult {
+      stdout: """
+        Full rotation: 2 participants (1 group x 2 item lists x 1 block order)
+        Blocks for each participant: 1
+        Trials for each participant: 8
+        Warning: some participants get these in more than one set of 'word': lamb, chicken.
+
+        """,
+    }
   })
 }
 

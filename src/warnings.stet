@@ -6,21 +6,47 @@ import ./items { Pool }
 import ./plan { Plan }
 
 pub data Warnings {
-  uneven: List<FactorId> = [],  // Nested in the items, and not shared fairly among the conditions.
+  uneven: List<FactorId> = [],   // Nested in the items, and not shared fairly among the conditions.
+  repeated: List<LevelId> = [],  // Items that a participant meets in more than one set.
 }
 
 pub fn Warnings.new(plan: Plan) -> Warnings {
   rotation = plan.design.rotation else return Warnings {}
-  Warnings { uneven: uneven_factors(plan, rotation) }
+  Warnings { uneven: uneven_factors(plan, rotation), repeated: repeated_items(plan) }
 }
 
 pub fn Warnings.lines(self, design: Design) -> List<Text> {
   rotation = design.rotation else return []
   item = design.factors[rotation.item]
-  @uneven.map(
+  var lines = @uneven.map(
     id => "Warning: some participants get '{design.factors[id].name}' unevenly "
       + "across the conditions of '{item.name}'."
   )
+  if not @repeated.is_empty() {
+    names = @repeated.map(level => item.levels[level][..]).join(", ")
+    lines.push(
+      "Warning: some participants get these in more than one set of '{item.name}': {names}."
+    )
+  }
+
+  lines
+}
+
+// Levels are numbered in the order that they're first written.
+fn repeated_items(plan: Plan) -> List<LevelId> {
+  var repeated = Set<LevelId>()
+  for group in plan.groups {
+    if group.pools.size == 1 { continue }
+
+    var met = Set<LevelId>()
+    for pool in group.pools {
+      for item in pool.items {
+        if not met.add(item.level) { _ = repeated.add(item.level) }
+      }
+    }
+  }
+
+  repeated.keys().sorted()
 }
 
 fn uneven_factors(plan: Plan, rotation: Rotation) -> List<FactorId> {

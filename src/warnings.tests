@@ -69,3 +69,18 @@ test "every choice of a few items is judged as dealing them would show" {
     expect is_always_fair(positions, Set.of(weights.map(pair => pair.1)), pool.period()) == is_fair
   }
 }
+
+test "a word isn't repeated if its lists go to different groups, or aren't rotated" {
+  rest = """
+    within word in version = a: cat, dog
+    within word in version = b: dog, cat
+    within color: red, green
+    """
+  start = each("between version: a, b\nrotate word over color", "within version: a, b")
+  expect Warnings(Plan(parse("{start}\n{rest}"))) == Warnings {}
+}
+
+test "a list with a weight is still one set" {
+  design = "within list: a*2\nwithin w in list = a: x*2, y*2\nwithin c: 1, 2\nrotate w over c"
+  expect Warnings(Plan(parse(design))) == Warnings {}
+}
