@@ -1,19 +1,39 @@
 // The tables that show the balance. They're counted from the finished lists and not worked out from
 // the design, so they'd show a fault in the expansion.
 import unicode { Align }
-import ./design { Combination, Design, FactorId, only }
+import ./design { Combination, Design, FactorId, Rotation, only }
 import ./plan { Block }
 import ./summary { Spread, widen }
 
+// It counts just the participants who have some of these trials.
 data Tally { participants: Int, each_has: Spread, trials: Int }
+
+fn add_participant(edit tallies: Map<Combination, Tally>, condition: Combination, count: Int) {
+  edit tally = tallies.get_or_insert(condition, Tally {
+    participants: 0,
+    each_has: widen(none, count),
+    trials: 0,
+  })
+
+  tally.participants += 1
+  tally.each_has = widen(tally.each_has, count)
+  tally.trials += count
+}
+
+// An uneven factor's trials, by a set of items with a level of that factor, and then by condition.
+type Shares = Map<Combination, Map<Combination, Tally>>
 
 pub type Balance {
   conditions: Map<Combination, Tally> = Map(),
   items: Map<Combination, Map<Combination, Int>> = Map(),  // Trials, by item and condition.
-  positions: Map<Combination, Map<Int, Int>> = Map(),      // Participants, by block and position.
+  positions: Map<Combination, Map<Int, Int>> = Map(),  // Participants, by block and position.
+  sets: Map<Combination, Int> = Map(),  // Participants, by set, if a factor is uneven.
+  uneven: Map<FactorId, Shares>,
 }
 
-pub fn Balance.new() -> Balance { Balance {} }
+pub fn Balance.new(uneven: [FactorId]) -> Balance {
+  Balance { uneven: Map.of(uneven, id => (id, Shares())) }
+}
 
 fn condition_factors(design: Design) -> List<FactorId> {
   design.factors_where(id => not design.is_item(id))
@@ -41,6 +61,8 @@ pub fn Balance.add(edit self, design: Design, blocks: [Block]) {
         @items.get_or_insert(only(trial, factors), Map()).increment(only(trial, rotation.over))
       }
     }
+
+    @add_uneven(design, rotation, blocks)
   }
 
   shared = block_factors(design)
@@ -56,17 +78,28 @@ fn Balance.add_conditions(edit self, design: Design, blocks: [Block]) {
     for trial in block.trials { counts.increment(only(trial, factors)) }
   }
 
-  for condition, count in counts {
-    edit tally = @conditions.get_or_insert(condition, Tally {
-      participants: 0,
-      each_has: widen(none, count),
-      trials: 0,
-    })
+  for condition, count in counts { add_participant(edit @conditions, condition, count) }
+}
 
-    tally.participants += 1
-    tally.each_has = widen(tally.each_has, count)
-    tally.trials += count
+fn Balance.add_uneven(edit self, design: Design, rotation: Rotation, blocks: [Block]) {
+  naming = design.set_factors(rotation)
+  var sets = Set<Combination>()
+  for id, edit shares in @uneven {
+    factors = copy naming + [id]
+    var counts = Map<(Combination, Combination), Int>()
+    for block in blocks {
+      for trial in block.trials {
+        counts.increment((only(trial, factors), only(trial, rotation.over)))
+      }
+    }
+
+    for (row, condition), count in counts {
+      _ = sets.add(only(row, naming))
+      add_participant(edit shares.get_or_insert(row, Map()), condition, count)
+    }
   }
+
+  for set in sets { @sets.increment(set) }
 }
 
 pub fn Balance.tables(self, design: Design) -> Text {
@@ -76,6 +109,11 @@ pub fn Balance.tables(self, design: Design) -> Text {
     headings = conditions.map(condition => design.level_names(condition).join("/"))
     text += "\nTrials of each item in each of its conditions\n"
       + grid(design, item_factors(design, rotation.item), @items, conditions, headings)
+    for id, shares in @uneven {
+      name = design.factors[id].name
+      text += "\nFewest to most trials that a participant has of each '{name}' in each condition\n"
+        + @share_table(design, design.set_factors(rotation), id, shares, conditions, headings)
+    }
   }
 
   if not design.blocked_by.is_empty() {
@@ -94,6 +132,26 @@ fn Balance.condition_table(self, design: Design) -> Text {
   lay_out(design, condition_factors(design), headings, @conditions.keys(), condition => {
     tally = @conditions.get(condition) else panic("a row is one of the keys")
     ["{tally.participants}", tally.each_has.wording(), "{tally.trials}"]
+  })
+}
+
+fn Balance.share_table(
+  self,
+  design: Design,
+  naming: [FactorId],
+  id: FactorId,
+  shares: Shares,
+  conditions: [Combination],
+  headings: [Text],
+) -> Text {
+  lay_out(design, (naming + [id]).sorted(), headings, shares.keys(), levels => {
+    row = shares.get(levels) else panic("a row is one of the keys")
+    holders = @sets.get(only(levels, naming)) else panic("a row's set was counted with it")
+    conditions.map(condition => {
+      tally = row.get(condition) else return "0"
+      spread = if tally.participants < holders { widen(tally.each_has, 0) } else { tally.each_has }
+      spread.wording()
+    })
   })
 }
 

@@ -2,6 +2,7 @@
 // README.md. It calls nothing of the program's.
 import csv
 import ./model { Menu, level_names }
+import ./recount { Share, Table, share_table, share_title }
 
 const word_count = 24
 
@@ -116,4 +117,17 @@ pub fn Lexicon.warnings(self, rotation: [List<Trial>]) -> List<Text> {
   names = @repeated(rotation).join(", ")
   if names.is_empty() { return uneven }
   uneven + ["Warning: some participants get these in more than one set of 'word': {names}."]
+}
+
+// The tables for these factors, with their titles.
+pub fn share_tables(uneven: [Text], lists: [List<Trial>]) -> List<(Text, Table)> {
+  uneven.map(factor => {
+    shares = lists.map(trials => trials.map(trial => Share {
+      set: set_of(trial),
+      row: "{set_of(trial)} {factor}={level(trial, factor)}",
+      condition: level(trial, "color"),
+    }))
+
+    (share_title(factor), share_table(shares))
+  })
 }

@@ -2,10 +2,10 @@
 import server/scenarios {
   CommandResult, check_all_or_nothing, check_concurrent, read_file, run_command,
 }
-import ./lexicon { Lexicon, Trial, read_trials }
+import ./lexicon { Lexicon, Trial, read_trials, share_tables }
 import ./lists { Row, accepted, affordable, full_rotation, read_rows }
 import ./model { Study }
-import ./recount { read_tables, recount }
+import ./recount { range_of, read_tables, recount }
 
 const stroop: [u8] = embed "../examples/stroop.design"
 
@@ -186,13 +186,9 @@ test "the balance table agrees with a recount of the saved lists" (
 ) with scenarios {
   study = accepted(affordable(drawn, 5000))
   with_lists(study, participants, lists => {
-    expect read_tables(saved("o/balance.txt")) == recount(study, lists)
+    balance = saved("o/balance.txt")
+    expect read_tables(balance) == recount(study, lists, balance.contains("get 'form' unevenly"))
   })
-}
-
-fn range_of(counts: [Int]) -> Text {
-  (least, most) = (counts.sorted()[0], counts.sorted()[counts.size - 1])
-  if least == most { "{most}" } else { "{least} to {most}" }
 }
 
 test "the sizes that check and balance.txt give are those of a full rotation's lists" (drawn: Study)
@@ -297,6 +293,13 @@ test "a color that gives away the answer gets a warning" with scenarios {
     expect run_command("build d --seed 1 --out o --participants 4")
       == CommandResult { stdout: "Wrote 4 trial lists.\n", stderr: uneven_answer }
     expect saved("o/balance.txt").contains(uneven_answer)
+    expect saved("o/balance.txt").ends_with("""
+      Fewest to most trials that a participant has of each 'answer' in each condition
+      answer     red   green
+      yes     0 to 2  0 to 2
+      no      0 to 2  0 to 2
+
+      """)
   })
 }
 
@@ -344,6 +347,22 @@ test "the warnings are those of a full rotation's lists, however many are built"
     expect built.exit_code == 0
     expect built.stderr.lines()[partial..].join("\n") == wanted.join("\n")
     expect saved("o/balance.txt").cut_text("\n\n").0.lines()[3..] == built.stderr.lines()
+  })
+}
+
+test "each uneven factor's table agrees with a recount of the saved lists" (
+  lexicon: Lexicon,
+  participants: Headcount,
+) with scenarios {
+  with_design(lexicon.design(), () => {
+    uneven = lexicon.uneven(build_rotation("all"))
+    _ = run_command("build d --seed 1 --out o --participants {participants}")
+    lists = List.filled_by(participants, index => read_trials(saved_list("o", index + 1)))
+    tables = read_tables(saved("o/balance.txt"), [
+      "hand", "task", "list", "word", "color", "answer", "key",
+    ])
+    expect tables.map((title, entries) => (copy title, copy entries))[2..]
+      == share_tables(uneven, lists)
   })
 }
 

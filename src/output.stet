@@ -32,7 +32,7 @@ pub fn write(folder: Path, source: Str, plan: Plan, request: Request, found: War
   }
 
   file_trees.save_tree_with(folder, options, (edit tree) => {
-    var balance = Balance()
+    var balance = Balance(found.uneven)
     for participant in 1..=request.participants {
       blocks = session.make(plan, participant, request.seed, request.max_steps)
       balance.add(plan.design, blocks)

@@ -8,12 +8,12 @@ pub type Table = Map<(Text, Text), Text>
 const factor_names: List<Text> = ["f0", "f1", "f2", "item", "form"]
 
 // The tables by their titles.
-pub fn read_tables(text: Str) -> Map<Text, Table> {
+pub fn read_tables(text: Str, factors: [Text] = factor_names) -> Map<Text, Table> {
   var tables = Map<Text, Table>()
   for section in text.split_text("\n\n").list()[1..] {
     lines = section.lines()
     headings = cells_of(lines[1])
-    named = headings.count(heading => factor_names.has(heading))
+    named = headings.count(heading => factors.has(heading))
     edit entries = tables.get_or_insert(lines[0], Map())
     for line in lines[2..] {
       cells = cells_of(line)
@@ -32,12 +32,13 @@ fn cells_of(line: Str) -> List<Text> {
   line.split_text("  ").map(cell => "{cell.trim()}").filter(cell => not cell.is_empty())
 }
 
-pub fn recount(study: Study, lists: [List<Row>]) -> Map<Text, Table> {
+pub fn recount(study: Study, lists: [List<Row>], is_uneven: Bool) -> Map<Text, Table> {
   is_rotated = study.factors.any(factor => factor.use is :rotated)
   var tables = Map<Text, Table>()
   tables["Trials in each condition"] = conditions(lists, is_rotated)
   if is_rotated {
     tables["Trials of each item in each of its conditions"] = items(study, lists)
+    if is_uneven { tables[share_title("form")] = forms(study, lists) }
   }
 
   if study.design().contains("blocks by") {
@@ -74,9 +75,56 @@ fn conditions(lists: [List<Row>], is_rotated: Bool) -> Table {
 fn items(study: Study, lists: [List<Row>]) -> Table {
   shown =
     [0, 1, 2].map(at => study.factors[at].use is :between or study.holds_items(at)) + [true, false]
-  rotated = [0, 1, 2].filter(at => study.factors[at].use is :rotated)
-  tabulate(lists.flat_map(rows => rows.map(row => {
-    (label(row, shown), rotated.map(at => copy row.levels[at]).join("/"))
+  tabulate(lists.flat_map(rows => rows.map(row => (label(row, shown), condition_of(study, row)))))
+}
+
+fn condition_of(study: Study, row: Row) -> Text {
+  [0, 1, 2].filter(at => study.factors[at].use is :rotated).map(at => copy row.levels[at]).join("/")
+}
+
+pub fn share_title(factor: Str) -> Text {
+  "Fewest to most trials that a participant has of each '{factor}' in each condition"
+}
+
+// A trial, as an uneven factor's table sees it. `row` has the set and the factor's level.
+pub data Share { set: Text, row: Text, condition: Text }
+
+pub fn share_table(lists: [List<Share>]) -> Table {
+  trials = lists.flat_map(own => own)
+  conditions = Set.of(trials.map(trial => copy trial.condition))
+  var entries: Table = Map()
+  for row, set in Map.of(trials, trial => (copy trial.row, copy trial.set)) {
+    holders = lists.filter(own => own.any(trial => trial.set == set))
+    for condition in conditions {
+      entries[(row, condition)] = range_of(
+        holders.map(own => own.count(trial => trial.row == row and trial.condition == condition))
+      )
+    }
+  }
+
+  entries
+}
+
+pub fn range_of(counts: [Int]) -> Text {
+  (least, most) = (counts.sorted()[0], counts.sorted()[counts.size - 1])
+  if least == most { "{most}" } else { "{least} to {most}" }
+}
+
+// True if items or their conditions are nested in this factor, and it isn't a condition itself.
+fn names_a_set(study: Study, at: Int) -> Bool {
+  study.factors[at].use is not :rotated
+    and (study.holds_items(at) or [0, 1, 2].any(inner => {
+      study.factors[inner].parent == at
+        and (study.factors[inner].use is :rotated or names_a_set(study, inner))
+    }))
+}
+
+fn forms(study: Study, lists: [List<Row>]) -> Table {
+  naming = [0, 1, 2].map(at => names_a_set(study, at))
+  share_table(lists.map(rows => rows.map(row => Share {
+    set: label(row, naming + [false, false]),
+    row: label(row, naming + [false, true]),
+    condition: condition_of(study, row),
   })))
 }
 
