@@ -1,7 +1,10 @@
 # Notes
 
 ## Open questions
-None.
+- Should the number of blocks, or of a set's conditions, have a limit too? The ticket gives none, so
+  a design within the limits can still run out of memory. The balance table has an entry for each
+  block in each position, so 5,000 blocks take 1.2 GB to build, and a million can't be built. It also
+  has one for each item in each condition, and blocking by both lists every such pair, even in `check`.
 
 ## What must always hold
 1. Each of my participants gets each combination exactly as often as my design demands.
@@ -57,3 +60,6 @@ None.
 - A participant with a million trials takes about 200 MB, or 900 MB if they're all different.
 - A gap of hundreds of trials is slow. A participant takes about 1 s with a gap of 300 in a block of
   1,200 trials, and 5 s with a gap of 900 in a block of 2,000.
+- A refusal usually takes under a second. If only the block orders pass the limit, and only because
+  of one of the last groups, each earlier kind of group has its blocks counted first. That took 28 s
+  for 1,000 groups whose blocks were nested in 16 other factors.

@@ -9,14 +9,14 @@ Build it with `stet release -o out/trials`, and then:
     out/trials check examples/stroop.design
     out/trials build examples/stroop.design --seed 2027 --out lists
 
-`check` says how many participants make a full rotation, and how many blocks and trials each gets.
-It doesn't search for orders. `build` writes one full rotation, or `--participants N`, to a new or
-empty folder:
+`check` says how many participants make a full rotation, and how many blocks and trials each gets,
+and then gives any warnings. It doesn't search for orders. `build` writes one full rotation, or
+`--participants N`, to a new or empty folder:
 
 | File | What it holds |
 |-|-|
 | participant-001.csv and so on | A row for each trial: participant, block, trial and every factor |
-| balance.txt | The seed, and counts taken from the lists: conditions, items by condition, blocks by position |
+| balance.txt | The seed, any warnings, and counts taken from the lists: conditions, items by condition, uneven factors, blocks by position |
 | participants.csv | Each participant's group, item list and block order |
 | design.txt | A copy of the design |
 
@@ -65,9 +65,35 @@ every item list in every block order.
 Blocking by a rotated condition and by something nested in the items can give some of a group's
 participants more blocks than others. No order balances that, so it needs `block order fixed`.
 
+## Warnings
+
+Both commands warn of two things that can spoil a study. They go by a full rotation, whatever
+`--participants` is. `check` prints them on standard output, and `build` prints them on standard
+error and repeats them in balance.txt. A warning changes no list and no exit code.
+
+    Warning: some participants get 'answer' unevenly across the conditions of 'word'.
+
 **Rotation doesn't look at what's nested in an item.** If each word has a right answer nested in it,
-a participant may get all the "yes" words in red, and the balance table won't show it. To give each
-participant every answer in every color, nest the words in the answer instead.
+a participant may get all the "yes" words in red. Items are rotated in sets, one for each combination
+of the levels that they're nested in. Of a set's items that have some level, such as "yes", a
+condition's fair share is their number times its part of all the conditions' weights. The factor is
+*uneven* if anyone gets a number other than that share rounded up or down. So a level that only one
+item has, such as a file name, is never uneven.
+
+For each uneven factor, balance.txt has a table of the fewest and the most trials that a participant
+has of each set, level and condition. To mend the design, list the words with the same answer
+together, or nest the words in the answer. Then run `check` again.
+
+    Warning: some participants get these in more than one set of 'word': chicken, lamb.
+
+A word that's in two of a participant's sets is rotated in each, so they see it in both. That's
+allowed, since two tasks may share their words.
+
+## Limits
+
+A participant can have at most 1,000,000 trials, and a full rotation at most 1,000,000 participants.
+Both commands refuse a design that's over either, and `build` refuses `--participants` above
+1,000,000. A refusal names the limit, writes nothing and has exit code 2.
 
 ## When there's no legal order
 
@@ -94,6 +120,7 @@ Proved:
 - Over whole rotations, in every group, each block comes in each position equally, unless the order
   is fixed. Each trial is in a block with its own levels.
 - A rotation has each group as often as its weights say, with every item list in every block order.
+- No design is accepted whose full rotation has more than 1,000,000 participants.
 - Arranging a participant's blocks never loses or adds a trial, or moves one to another block.
 - A list is made from just the design, the seed, the participant's number and `--max-steps`. The
   same list is then passed on to the balance table and to the CSV.
@@ -106,6 +133,10 @@ Only tested:
 - Reading the design, and which designs are refused, such as those whose items differ in their
   number of trials. Generated designs are compared with a separate model. They have three factors of
   up to three levels, items and a factor nested in those, and up to three order rules.
+- The limit on trials, that a design within the limits is allowed, and that one over them is refused
+  before it fills the memory. Generated designs are scaled to just within each limit and just past it.
+- That the warnings come exactly when a full rotation's lists call for them. They're compared with a
+  recount of the lists of generated designs, and so are the uneven factors' tables.
 - That items are rotated in one set for each combination of the levels that they're nested in, and
   that a round has just one block for each combination. The same model checks these.
 - That a fixed block order is the one that was written.
