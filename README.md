@@ -81,8 +81,9 @@ condition's fair share is their number times its part of all the conditions' wei
 item has, such as a file name, is never uneven.
 
 For each uneven factor, balance.txt has a table of the fewest and the most trials that a participant
-has of each set, level and condition. To mend the design, list the words with the same answer
-together, or nest the words in the answer. Then run `check` again.
+has of each set, level and condition. To give each participant every answer in every color, nest the
+words in the answer instead. If the conditions have no weights, it's enough to list the words with
+the same answer together.
 
     Warning: some participants get these in more than one set of 'word': chicken, lamb.
 
