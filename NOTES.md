@@ -1,10 +1,9 @@
 # Notes
 
 ## Open questions
-- Should the number of blocks, or of a set's conditions, have a limit too? The ticket gives none, so
-  a design within the limits can still run out of memory. The balance table has an entry for each
-  block in each position, so 5,000 blocks take 1.2 GB to build, and a million can't be built. It also
-  has one for each item in each condition, and blocking by both lists every such pair, even in `check`.
+- If a table mixes the rows of its lists, should its items keep their row order, or be gathered list
+  by list, as typed lines have to be? They keep their row order. The lists and the counts are the
+  same either way, but the names in a warning and the rows of balance.txt may come in another order.
 
 ## What must always hold
 1. Each of my participants gets each combination exactly as often as my design demands.
@@ -21,8 +20,12 @@
 9. A design within the limits gets the same lists from the same seed as it did before there were any.
 10. A design over a limit is refused, and never crashes the program. The limits are 1,000,000 trials
     for a participant and 1,000,000 participants in a full rotation.
+11. Every trial carries the cells of its own item's row, for its own condition, exactly as read.
+12. Apart from `when` columns, a table gives the same lists, warnings and balance as typing it out.
+13. The saved folder alone, with the same seed, gives the same lists again.
 
 ## Other rules
+- There's no limit on the number of blocks or of conditions.
 - An order rule starts afresh in each block.
 - A partial rotation is written, with its warning, which comes before any others.
 - Item lists that differ in their number of blocks need a fixed order.
@@ -45,6 +48,17 @@
 - A name that's used under two parent levels is the same to a rule, but is rotated as two items.
 - Names are compared exactly, so Red isn't red. No factor may be named participant, block or trial.
 - Inside quotes, two quotes stand for one.
+- An empty level is blank in the lists and in balance.txt. A typed level can't be just spaces.
+- The spaces that are dropped from a cell include no-break spaces, and any around its quotes. A tab
+  or a line break in a cell is kept. A quote in the middle of an unquoted cell is refused.
+- A table's headings are its first row that isn't empty. Every other such row needs a cell for each
+  column, even for one that's wholly empty.
+- A table gives all the levels of its factors, so no other line can add to them. The levels of `list`
+  that it uses have to be written above its own line.
+- A table that's a link to a file outside the design's folder can't be read.
+- The name before `when` in a heading may have spaces without being quoted. A heading has no comments.
+- `when` columns of one name make one column even if they're in different tables. One that fits no
+  trial is allowed.
 - A comment needs a space after its #, unless it has a line to itself between statements. So a level
   such as #ff0000 in a list is refused until it's quoted, and is never taken for a comment.
 - With several `blocks by` factors, the one that's declared first changes slowest in the written order.
