@@ -3,7 +3,7 @@ import ./block_order { BlockOrder }
 import ./design { Choice, Design, Factor, FactorId, LevelId, Role, Rotation }
 import ./limits { TooLarge }
 import ./rules { Likeness, Limit, Pattern, Rule }
-import ./tokens { Mistake, Statement }
+import ./tokens { Mistake, Statement, visible }
 
 // The columns that a trial list has before those of the factors.
 pub const reserved_names: List<Text> = ["participant", "block", "trial"]
@@ -80,7 +80,7 @@ fn read_choices(edit factor: Factor, edit statement: Statement) -> List<Choice> 
   weighed: TooLarge = if factor.role is :between { :participants } else { :trials }
   var choices = List<Choice>(), listed = Set<LevelId>()
   loop {
-    name = statement.name("a level")
+    name = statement.level()
     level = factor.level_ids.get_or_insert(name, factor.levels.size)
     if level == factor.levels.size { factor.levels.push(name) }
     if not listed.add(level) { fail statement.mistake("'{name}' is listed twice") }
@@ -99,7 +99,7 @@ fn check_nesting_is_complete(design: Design, factor: Factor) {
   parent = design.factors[factor.parent else return]
   for level, name in parent.levels {
     if not factor.choices.has(level) {
-      message = "'{factor.name}' has no levels in {parent.name} = {name}"
+      message = "'{factor.name}' has no levels in {parent.name} = {visible(name)}"
       fail Mistake { line: factor.line, message }
     }
   }
@@ -238,7 +238,7 @@ fn read_factor_name(design: Design, edit statement: Statement) -> FactorId {
 fn read_factor_and_level(design: Design, edit statement: Statement) -> (FactorId, LevelId) {
   id = read_factor_name(design, edit statement)
   statement.need("=")
-  name = statement.name("a level")
+  name = statement.level()
   factor = design.factors[id]
   level = factor.level_ids.get(name)
     else fail statement.mistake("'{factor.name}' has no level named '{name}'")

@@ -38,6 +38,15 @@ test "mistakes in nesting" {
     == "2: a between factor can't be nested in a within factor"
 }
 
+test "a level may be empty, but a factor's name may not" {
+  design = parse(`within a: ""*2, x` + "\n" + `never a = "" then a = ""`)
+  expect design.factors[0].levels == ["", "x"]
+  expect design.rules[0].limit == :ban([(0, 0)], [(0, 0)])
+  expect refusal("within a: x, \"\"\nwithin b in a = x: p") == `2: 'b' has no levels in a = ""`
+  expect refusal(`within a: " "`) == "1: expected a level, but found ' '"
+  expect refusal(`within "": x`) == "1: expected a name for the factor, but found ''"
+}
+
 test "mistakes in settings" {
   expect refusal("repeat 2\nwithin a: x\nrepeat 3") == "3: a design can have only one 'repeat' line"
   expect refusal("withn a: x").starts_with("1: expected within, between")
@@ -81,6 +90,7 @@ table Spelling | written: Str | level: Str {
   hex_color    | "#ff0000"    | "#ff0000"
   quoted_hash  | `"# 1"`      | "# 1"
   quoted_comma | `","`        | ","
+  empty        | `""`         | ""
 }
 
 // What may come after a colon or a comma.

@@ -112,6 +112,18 @@ pub fn Statement.name(edit self, wanted: Str) -> Text {
   token.text
 }
 
+// A level may be empty, as a table's cell may.
+pub fn Statement.level(edit self) -> Text {
+  if not (@tokens.get(@used) is some(token) and token.text.is_empty()) { return @name("a level") }
+  @used += 1
+  ""
+}
+
+// A level for a message, where an empty one would go unseen.
+pub fn visible(level: Str) -> Str {
+  if level.is_empty() { `""` } else { level }
+}
+
 // `limit` names the one that a number with too many digits would pass, if there is one.
 pub fn Statement.count(edit self, limit: Str? = none) -> Count {
   text = @name("a number")
