@@ -1,0 +1,84 @@
+// Reads a table as a spreadsheet saves it. What its columns mean is up to the design.
+import csv
+import unicode
+
+// Something wrong in a table, with the row to look at if one row is at fault.
+pub data BadTable { name: Text, row: Int? = none, message: Text }
+
+pub fn BadTable.wording(self) -> Text {
+  if @row is some(row) { "{@name}, row {row}: {@message}" } else { "{@name}: {@message}" }
+}
+
+// It's numbered as a spreadsheet shows it, so empty rows count and line breaks in cells don't.
+pub data Row { number: Int, cells: List<Text> }
+
+// It has no empty rows or columns, and every row has a cell for each heading.
+pub data Sheet { name: Text, heading_row: Int, headings: List<Text>, rows: List<Row> }
+
+pub fn Sheet.new(name: Str, text: Str) -> Sheet {
+  all = filled_rows(name, text)
+  if all.size < 2 { fail BadTable { name, message: "it has no items" } }
+
+  width = all[0].cells.size
+  if all.first_where(row => row.cells.size != width) is some(row) {
+    message = "it has {row.cells.size.with_noun("cell", "cells")}, but the headings have {width}"
+    fail BadTable { name, row: row.number, message }
+  }
+
+  kept = List.filled_by(width, at => at).filter(at => all.any(row => not row.cells[at].is_empty()))
+  sheet = Sheet {
+    name,
+    heading_row: all[0].number,
+    headings: kept.map(at => copy all[0].cells[at]),
+    rows: all[1..].map(row => Row {
+      number: row.number,
+      cells: kept.map(at => copy row.cells[at]),
+    }),
+  }
+
+  var seen = Set<Text>()
+  for at, heading in sheet.headings {
+    if heading.is_empty() {
+      fail sheet.bad_heading("column {kept[at] + 1} has no heading")
+    }
+
+    if not seen.add(heading) { fail sheet.bad_heading("two columns are headed '{heading}'") }
+  }
+
+  sheet
+}
+
+fn filled_rows(name: Str, text: Str) -> List<Row> {
+  strict = csv.repair(text, ',', csv.Leniency { trim_around_quotes: true })
+  var reader = csv.reader(strict, ','), rows = List<Row>()
+  loop {
+    has_row = reader.next() catch e {
+      fail BadTable { name, row: reader.row_number, message: "{e.kind.message()}" }
+    }
+
+    if not has_row { return rows }
+
+    cells: List<Text> = reader.row.map(cell => "{unicode.trim_where(cell, c => is_padding(c))}")
+    if cells.any(cell => not cell.is_empty()) {
+      rows.push(Row { number: reader.row_number, cells })
+    }
+  }
+}
+
+// A space of any width, but not a tab or a line break.
+fn is_padding(c: Char) -> Bool {
+  c.is_space() and c is not '\t'..='\r' | '\u{85}' | '\u{2028}' | '\u{2029}'
+}
+
+pub fn Sheet.column(self, heading: Str) -> Size {
+  @headings.find_where(own => own == heading)
+    else fail @bad_heading("no column is headed '{heading}'")
+}
+
+pub fn Sheet.bad_heading(self, message: Str) -> BadTable {
+  BadTable { name: @name, row: @heading_row, message }
+}
+
+pub fn Sheet.bad_row(self, row: Row, message: Str) -> BadTable {
+  BadTable { name: @name, row: row.number, message }
+}

@@ -1,0 +1,72 @@
+fn refusal(text: Str) -> Text {
+  _ = Sheet("t.csv", text) catch bad { return bad.wording() }
+  "accepted"
+}
+
+test "a file as a spreadsheet saves it" {
+  sheet = Sheet(
+    "t.csv",
+    "\u{feff}word, answer,,file,\r\ncat,yes,,\"cat, grey.png\",\r\n,,,,\r\n"
+      + "007,,,\"two\r\nlines\",\r\na*2,no , , \"the \"\"dog\"\"\" ,\r\n",
+  )
+  expect sheet.headings == ["word", "answer", "file"]
+  expect sheet.rows.map(row => row.number) == [2, 4, 5]
+  expect sheet.rows[0].cells == ["cat", "yes", "cat, grey.png"]
+  expect sheet.rows[1].cells == ["007", "", "two\r\nlines"]
+  expect sheet.rows[2].cells == ["a*2", "no", `the "dog"`]
+}
+
+test "a table needs an item" {
+  expect refusal(each("", "\u{feff}", "word\n", ",\nword,a\n , \n")) == "t.csv: it has no items"
+}
+
+test "a row needs a cell for each heading, unless it's empty" {
+  expect refusal("a,b\n,,,\n\"\"\nx,y") == "accepted"
+  expect refusal("a,b\n\"x\ny\",z\n\nx") == "t.csv, row 4: it has 1 cell, but the headings have 2"
+  expect refusal("a,b\nx,y,{each("z", "")}")
+    == "t.csv, row 2: it has 3 cells, but the headings have 2"
+}
+
+test "a heading can't be empty or repeated" {
+  expect refusal("\n,a, \n,x,y") == "t.csv, row 2: column 3 has no heading"
+  expect refusal("a,b, a\nx,y,z") == "t.csv, row 1: two columns are headed 'a'"
+}
+
+test "a misplaced quote is refused with its row" {
+  last = each(`5" nail`, `"nail" file`, "\"nail\nscrew\n", "nail\rscrew")
+  expect refusal("a\n\"x\ny\"\n\n{last}").starts_with("t.csv, row 4: ")
+}
+
+table Content | written: Str         | text: Str {
+  empty       | ""                   | ""
+  spaces      | `"  "`               | ""
+  number      | "007"                | "007"
+  padded      | "\u{a0} a  b "       | "a  b"
+  formula     | "=#1*2"              | "=#1*2"
+  comma       | ` " a, b " `         | "a, b"
+  quotes      | `"""é"""`            | `"é"`
+  breaks      | "\"\na\r\n\r\nb\r\"" | "\na\r\n\r\nb\r"
+  tab         | "a\t"                | "a\t"
+}
+
+test "every cell is read exactly, with the number of its row" (
+  rows: List<(Content, Content)>,
+  has_mark: Bool,
+  is_crlf: Bool,
+  has_last_break: Bool,
+) {
+  ending = if is_crlf { "\r\n" } else { "\n" }
+  text = (if has_mark { "\u{feff}" } else { "" })
+    + "\"a\",,b{ending}x,,y"
+    + rows.map(((a, b)) => "{ending}{a.written},,{b.written}").join("")
+    + (if has_last_break { ending } else { "" })
+
+  var wanted: List<Row> = [Row { number: 2, cells: ["x", "y"] }]
+  for index, (a, b) in rows {
+    if a.text == "" and b.text == "" { continue }
+    wanted.push(Row { number: index + 3, cells: [a.text, b.text] })
+  }
+
+  expect Sheet("t.csv", text)
+    == Sheet { name: "t.csv", heading_row: 1, headings: ["a", "b"], rows: wanted }
+}
