@@ -18,12 +18,23 @@ pub data Factor {
   name: Text,
   role: Role,
   line: Int,
-  parent: FactorId?,  // The factor that this one is nested in, which always comes before it.
+  parent: FactorId?,     // The factor that this one is nested in, which always comes before it.
+  source: Text? = none,  // The name of the table that gives its levels, if they aren't typed.
   levels: List<Text> = [],
   level_ids: Map<Text, LevelId> = Map(),
   // What's on offer under each level of the parent, or under none if there's no parent.
   choices: Map<LevelId?, List<Choice>> = Map(),
 }
+
+// Adds the level, or finds it again.
+pub fn Factor.add_level(edit self, name: Str) -> LevelId {
+  level = @level_ids.get_or_insert(name, @levels.size)
+  if level == @levels.size { @levels.push(name) }
+  level
+}
+
+// A table's file, exactly as it was read.
+pub data Table { name: Text, text: Text }
 
 // Each level of `item` gets one combination of the `over` factors, in place of all of them.
 pub data Rotation { item: FactorId, over: List<FactorId>, line: Int }
@@ -36,6 +47,7 @@ pub data Design {
   block_order: BlockOrder = :balanced,
   rounds: Count = 1,  // How often a participant goes through all the blocks.
   rules: List<Rule> = [],
+  tables: List<Table> = [],
 }
 
 // The combination has to have a level for this factor's parent, and none yet for the factor.

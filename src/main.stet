@@ -9,6 +9,7 @@ import ./output { Request }
 import ./parse { parse }
 import ./plan { Plan }
 import ./session { Stuck }
+import ./sheet { BadTable }
 import ./summary
 import ./tokens { Count, Mistake }
 import ./warnings { Warnings }
@@ -51,6 +52,7 @@ fn compile(source: Str) -> Plan {
   Plan(parse(source)) catch e {
     message = match e {
       Mistake(mistake) => "line {mistake.line}: {mistake.message}"
+      BadTable(bad) => bad.wording()
       TooLarge(passed) => "the design passes {passed.limit}"
     }
 

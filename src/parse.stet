@@ -1,21 +1,25 @@
 // Reads a design. README.md describes the language.
+part parse_table
+
 import ./block_order { BlockOrder }
-import ./design { Choice, Design, Factor, FactorId, LevelId, Role, Rotation }
+import ./design { Choice, Design, Factor, FactorId, LevelId, Role, Rotation, Table }
 import ./limits { TooLarge }
 import ./rules { Likeness, Limit, Pattern, Rule }
+import ./sheet { BadTable, Row, Sheet }
 import ./tokens { Mistake, Statement, visible }
 
 // The columns that a trial list has before those of the factors.
 pub const reserved_names: List<Text> = ["participant", "block", "trial"]
 
-pub fn parse(text: Str) -> Design {
+// `load` returns the text of the table that has this name.
+pub fn parse(text: Str, load: fn(Str) -> Text fails BadTable = no_tables) -> Design {
   var design = Design {}, others = List<Statement>()
   for statement in tokens.statements(text) {
     var rest = copy statement
     if rest.accept("within") {
-      read_factor(edit design, edit rest, :within)
+      read_factor(edit design, edit rest, :within, load)
     } else if rest.accept("between") {
-      read_factor(edit design, edit rest, :between)
+      read_factor(edit design, edit rest, :between, load)
     } else {
       others.push(rest)
     }
@@ -34,16 +38,25 @@ pub fn parse(text: Str) -> Design {
 }
 
 // NAME [in PARENT = LEVEL]: LEVEL [* WEIGHT], ...
-fn read_factor(edit design: Design, edit statement: Statement, role: Role) {
+// NAME [in PARENT] from TABLE
+fn read_factor(
+  edit design: Design,
+  edit statement: Statement,
+  role: Role,
+  load: fn(Str) -> Text fails BadTable,
+) {
   name = statement.name("a name for the factor")
   var parent: FactorId? = none, under: LevelId? = none
-  if statement.accept("in") {
-    (outer, level) = read_factor_and_level(design, edit statement)
-    parent = outer
-    under = level
+  if statement.accept("in") { parent = read_factor_name(design, edit statement) }
+
+  declared = Factor { name, role, parent, line: statement.line() }
+  if statement.accept("from") {
+    return read_table(edit design, edit statement, declared, load)
   }
 
-  id = declare(edit design, Factor { name, role, parent, line: statement.line() })
+  if parent is some(outer) { under = read_level(design.factors[outer], edit statement) }
+
+  id = declare(edit design, declared)
   edit factor = design.factors[id]
   if factor.choices.has(under) {
     fail statement.mistake("'{name}' already has its levels here")
@@ -58,9 +71,7 @@ fn read_factor(edit design: Design, edit statement: Statement, role: Role) {
 // Adds the factor, or finds it again, since a nested one has a line for each level of its parent.
 fn declare(edit design: Design, take factor: Factor) -> FactorId {
   line = factor.line
-  if reserved_names.has(factor.name) {
-    fail Mistake { line, message: "every list has a '{factor.name}' column, so use another name" }
-  }
+  if reserved_names.has(factor.name) { fail Mistake { line, message: why_reserved(factor.name) } }
 
   if factor.role is :between and factor.parent is some(id) and design.factors[id].role is :within {
     fail Mistake { line, message: "a between factor can't be nested in a within factor" }
@@ -68,6 +79,11 @@ fn declare(edit design: Design, take factor: Factor) -> FactorId {
 
   if design.factors.find_where(other => other.name == factor.name) is some(id) {
     first = design.factors[id]
+    if first.source is some(name) {
+      message = "its column '{factor.name}' is declared again on line {line} of the design"
+      fail BadTable { name, message }
+    }
+
     if first.role == factor.role and first.parent == factor.parent { return id }
     fail Mistake { line, message: "'{factor.name}' is declared differently on line {first.line}" }
   }
@@ -76,13 +92,14 @@ fn declare(edit design: Design, take factor: Factor) -> FactorId {
   design.factors.size - 1
 }
 
+fn why_reserved(name: Str) -> Text { "every list has a '{name}' column, so use another name" }
+
 fn read_choices(edit factor: Factor, edit statement: Statement) -> List<Choice> {
   weighed: TooLarge = if factor.role is :between { :participants } else { :trials }
   var choices = List<Choice>(), listed = Set<LevelId>()
   loop {
     name = statement.level()
-    level = factor.level_ids.get_or_insert(name, factor.levels.size)
-    if level == factor.levels.size { factor.levels.push(name) }
+    level = factor.add_level(name)
     if not listed.add(level) { fail statement.mistake("'{name}' is listed twice") }
 
     choices.push(Choice {
@@ -100,6 +117,7 @@ fn check_nesting_is_complete(design: Design, factor: Factor) {
   for level, name in parent.levels {
     if not factor.choices.has(level) {
       message = "'{factor.name}' has no levels in {parent.name} = {visible(name)}"
+      if factor.source is some(source) { fail BadTable { name: source, message } }
       fail Mistake { line: factor.line, message }
     }
   }
@@ -173,7 +191,8 @@ fn read_likeness(design: Design, edit statement: Statement) -> Likeness {
 fn read_pattern(design: Design, edit statement: Statement) -> Pattern {
   var pattern: Pattern = []
   loop {
-    (id, level) = read_factor_and_level(design, edit statement)
+    id = read_factor_name(design, edit statement)
+    level = read_level(design.factors[id], edit statement)
     if pattern.any(((other, _)) => other == id) {
       fail statement.mistake("a trial has only one level of '{design.factors[id].name}'")
     }
@@ -234,13 +253,13 @@ fn read_factor_name(design: Design, edit statement: Statement) -> FactorId {
     else fail statement.mistake("no factor named '{name}' has been declared")
 }
 
-// FACTOR = LEVEL
-fn read_factor_and_level(design: Design, edit statement: Statement) -> (FactorId, LevelId) {
-  id = read_factor_name(design, edit statement)
+// = LEVEL
+fn read_level(factor: Factor, edit statement: Statement) -> LevelId {
   statement.need("=")
   name = statement.level()
-  factor = design.factors[id]
-  level = factor.level_ids.get(name)
-    else fail statement.mistake("'{factor.name}' has no level named '{name}'")
-  (id, level)
+  factor.level_ids.get(name) else fail statement.mistake(no_such_level(factor, name))
+}
+
+fn no_such_level(factor: Factor, name: Str) -> Text {
+  "'{factor.name}' has no level named '{name}'"
 }

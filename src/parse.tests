@@ -1,5 +1,12 @@
-fn refusal(text: Str) -> Text {
-  _ = parse(text) catch mistake { return "{mistake.line}: {mistake.message}" }
+// Any table that the design names has this text.
+fn refusal(text: Str, rows: Str = "") -> Text {
+  _ = parse(text, _ => rows) catch e {
+    return match e {
+      Mistake(mistake) => "{mistake.line}: {mistake.message}"
+      BadTable(bad) => bad.wording()
+    }
+  }
+
   "accepted"
 }
 
@@ -114,4 +121,65 @@ test "however a list is laid out, it has every level that was written or is refu
   }
 
   expect design.factors[0].levels == entries.map(entry => "{entry.1.level}")
+}
+
+test "a table's columns are factors, declared at its line in column order" {
+  design = parse(
+    "within a: x\nwithin word from t.csv\nwithin key in answer = \"\": none\nwithin key in answer = no: j",
+    _ => "answer,word,file name\nno,a*2,#ff0000\n,007,b\nno,7,c",
+  )
+  expect design.factors.map(factor => factor.name) == ["a", "word", "answer", "file name", "key"]
+  expect design.factors.map(factor => factor.parent) == [none, none, 1, 1, 2]
+  expect design.factors[1].levels == ["a*2", "007", "7"]
+  expect design.factors[2].levels == ["no", ""]
+  expect design.choices_in([0, 2, none, none, none], 2) == [Choice { level: 0, weight: 1 }]
+}
+
+test "rows are nested in their lists, and items keep their row order" {
+  design = parse(
+    "{each("within", "between")} list: a, \"\"\nwithin word in list from t.csv",
+    _ => "word,list\nrice,\ncat,a\nlamb,\nlamb,a\nrice,a",
+  )
+  expect design.factors[1].levels == ["rice", "cat", "lamb"]
+  expect design.choices_in([0, none], 1).map(choice => choice.level) == [1, 2, 0]
+  expect design.choices_in([1, none], 1).map(choice => choice.level) == [0, 2]
+}
+
+test "mistakes in a table's line" {
+  expect refusal("within from: from\nwithin w in from = from: from") == "accepted"
+  expect refusal("within w from") == "1: expected the name of a table at the end of the line"
+  expect refusal("within w from my words") == "1: expected the end of the line, but found 'words'"
+  expect refusal("within w in list from t") == "1: no factor named 'list' has been declared"
+  expect refusal("between w from t") == "1: a between factor can't come from a table, such as t"
+}
+
+const listed = "within list: a, b\nwithin w in list from t\n"
+
+test "mistakes in a table's headings" {
+  expect refusal("within w from t", "W\nx") == "t, row 1: no column is headed 'w'"
+  expect refusal(listed, "\nw\nx") == "t, row 2: no column is headed 'list'"
+  expect refusal("within {each("w", "trial")} from t", "w,trial\nx,1")
+    == "t, row 1: every list has a 'trial' column, so use another name"
+
+  name = each("w", "n")
+  expect refusal("within {name}: y\nwithin w from t", "w,n\nx,1")
+    == "t, row 1: '{name}' is the name of a factor on line 1 of the design"
+  expect refusal("within w from t\nwithin {name}: y", "w,n\nx,1")
+    == "t: its column '{name}' is declared again on line 2 of the design"
+  expect refusal("within w from t\nwithin {name} from t", "w,n\nx,1")
+    == "t, row 1: 'w' is the name of a factor on line 1 of the design"
+}
+
+test "mistakes in a table's items" {
+  expect refusal("within w from t", "w,n\nx,1\n ,2") == "t, row 3: its 'w' is empty"
+  expect refusal("within w from t", "w\nx\ny\nx ") == "t, row 4: 'x' is already in row 2"
+  expect refusal(listed, "w,list\nx,a\nx,b\nx,b") == "t, row 4: 'x' is already in row 3"
+  expect refusal(listed, "w,list,n\nx,a,1\nx,b,") == "t, row 3: 'x' has a different 'n' in row 2"
+  expect refusal(listed, "w,list\nx,a\ny,B") == "t, row 3: 'list' has no level named 'B'"
+  expect refusal(listed, "w,list\nx,a") == "t: 'w' has no levels in list = b"
+}
+
+test "a list with no rows can't be filled in by typing" {
+  expect refusal(listed + "within w in list = b: y", "w,list\nx,a")
+    == "t: its column 'w' is declared again on line 3 of the design"
 }
