@@ -21,6 +21,14 @@ claim never uses files except [
   file_trees.TreeWriter.add_file,
 ]
 
+// The limits in package.stet can't name a design's folder, so this keeps the reading to two places.
+claim never uses files.read except [
+  read_source,
+  load_table,
+  file_trees.save_tree_with,
+  file_trees.TreeWriter.add_file,
+]
+
 // Expands an experiment's design into a balanced trial list for each participant.
 type Command =
   | check(design: cli.File)         // say how many participants and trials a design takes
@@ -48,8 +56,23 @@ fn read_source(file: cli.File) -> Text {
   io.read_text(file.path()) catch e { fail Failure { trouble: :bad_input, message: "{e}" } }
 }
 
-fn compile(source: Str) -> Plan {
-  Plan(parse(source)) catch e {
+fn load_table(design: cli.File, name: Str) -> Text {
+  // A backslash names a folder on Windows, where the saved folder may be built again.
+  if name.has('/') or name.has('\\') or name == "." or name == ".." {
+    fail BadTable { name, message: "a table goes beside the design, and is named without a folder" }
+  }
+
+  if output.could_write(name) {
+    fail BadTable { name, message: "build could write a file of that name, so use another" }
+  }
+
+  io.read_text("{design.setting().parent_folder()}/{name}") catch e {
+    fail BadTable { name, message: "can't read {e}" }
+  }
+}
+
+fn compile(file: cli.File, source: Str) -> Plan {
+  Plan(parse(source, name => load_table(file, name))) catch e {
     message = match e {
       Mistake(mistake) => "line {mistake.line}: {mistake.message}"
       BadTable(bad) => bad.wording()
@@ -60,14 +83,15 @@ fn compile(source: Str) -> Plan {
   }
 }
 
-fn check(source: Str) {
-  plan = compile(source)
+fn check(file: cli.File) {
+  plan = compile(file, read_source(file))
   Console.print(summary.describe(plan).trim_end())
   for warning in Warnings(plan).lines(plan.design) { Console.print(warning) }
 }
 
-fn build(source: Str, options: Build) {
-  plan = compile(source)
+fn build(file: cli.File, options: Build) {
+  source = read_source(file)
+  plan = compile(file, source)
   participants = options.participants else plan.rotation_size
   request = Request { participants, seed: options.seed, max_steps: options.max_steps }
   found = Warnings(plan)
@@ -96,8 +120,8 @@ fn why_not_saved(problem: error.Error) -> Text {
 
 fn run(command: Command) {
   match command {
-    :check(file) => check(read_source(file))
-    :build(file, options) => build(read_source(file), options)
+    :check(file) => check(file)
+    :build(file, options) => build(file, options)
   }
 }
 

@@ -1,6 +1,6 @@
 // These tests run the real main on a simulated machine.
 import server/scenarios {
-  CommandResult, check_all_or_nothing, check_concurrent, read_file, run_command,
+  CommandResult, check_all_or_nothing, check_concurrent, read_file, run_command, write_file,
 }
 import ./lexicon { Lexicon, Trial, read_trials, share_tables }
 import ./lists { Row, accepted, affordable, full_rotation, read_rows }
@@ -411,4 +411,160 @@ test "two builds at once don't mix their lists" with scenarios {
     small,
     () => check_concurrent("build d --seed 1 --out o", "build d --seed 2 --out o", busy: ["busy"]),
   )
+}
+
+// The design is s/d, and the table is beside it.
+fn with_table(design: Str, rows: [u8], scene: fn()) {
+  scenarios.run(main, autostart: false, files: [("s/d", design), ("s/words.csv", rows)], scene)
+}
+
+fn expect_refused(message: Str) {
+  expect run_command("check s/d") == refused(2, message)
+  expect run_command("build s/d --seed 1 --out o --participants 1") == refused(2, message)
+  expect read_file("o/design.txt") is none
+}
+
+const colored_words =
+  "within word from words.csv\nwithin color: red, green\nrotate word over color\n"
+
+const exported =
+  "\u{feff}word, answer,file,\r\ncat,yes,\"cat, grey.png\",\r\na*2,no,#2.png,\r\n,,,\r\n"
+    + "dog,yes ,\"the \"\"dog\"\".png\",\r\n007,maybe,\"two\r\nlines\",\r\n"
+
+test "items come from the table in the design's own folder" with scenarios {
+  with_table(colored_words, exported, () => {
+    write_file("words.csv", "word\nanother")
+    expect run_command("check s/d") == CommandResult {
+      stdout: """
+        Full rotation: 2 participants (1 group x 2 item lists x 1 block order)
+        Blocks for each participant: 1
+        Trials for each participant: 4
+        {uneven_answer}
+        """,
+    }
+  })
+}
+
+test "a list has each item's cells exactly as they were read" with scenarios {
+  with_table(colored_words + "blocks by word\nblock order fixed", exported, () => {
+    _ = run_command("build s/d --seed 1 --out o")
+    expect saved("o/participant-001.csv") == """
+      participant,block,trial,word,answer,file,color
+      1,1,1,cat,yes,"cat, grey.png",red
+      1,2,2,a*2,no,#2.png,green
+      1,3,3,dog,yes,"the ""dog"".png",red
+      1,4,4,007,maybe,"two\r\nlines",green
+
+      """
+  })
+}
+
+test "the saved folder alone gives the same files again" with scenarios {
+  with_table(colored_words + `within take in word from "my takes.csv"`, exported, () => {
+    takes = "take,word\n1,cat\n1,a*2\n2,dog\n3,007"
+    write_file("s/my takes.csv", takes)
+    expect run_command("build s/d --seed 1 --out o").exit_code == 0
+    expect saved("o/words.csv") == exported and saved("o/my takes.csv") == takes
+
+    for name in ["d", "words.csv", "my takes.csv"] { write_file("s/{name}", "spoiled") }
+    expect run_command("build o/design.txt --seed 1 --out again").exit_code == 0
+    for name in ["participant-001.csv", "participant-002.csv", "balance.txt", "words.csv"] {
+      expect saved("again/{name}") == saved("o/{name}")
+    }
+  })
+}
+
+test "a table's items are nested, blocked and warned of" with scenarios {
+  design = """
+    within list: animals, food
+    within word in list from words.csv
+    within key in question = "": none
+    within key in question = "Is it alive?": f
+    within color: red, green
+    rotate word over color
+    blocks by list
+    """
+  rows =
+    "list,word,question\nanimals,cat,Is it alive?\nfood,chicken,\nanimals,chicken,\nfood,bread,\n"
+  with_table(design, rows, () => {
+    expect run_command("check s/d") == CommandResult {
+      stdout: """
+        Full rotation: 4 participants (1 group x 2 item lists x 2 block orders)
+        Blocks for each participant: 2
+        Trials for each participant: 4
+        Warning: some participants get these in more than one set of 'word': chicken.
+
+        """,
+    }
+  })
+}
+
+test "a rule holds for a table's column" with scenarios {
+  design = "within word from words.csv\nat most 1 in a row with same answer\n"
+  with_table(design, "word,answer\ncat,yes\ndog,yes\ncow,yes\nlamp,no\n", () => {
+    expect run_command("build s/d --seed 1 --out o") == refused(
+      1,
+      "participant 1, block 1: no order of its trials can keep the rule on line 2, "
+        + "'at most 1 in a row with same answer'. Nothing was written.",
+    )
+  })
+}
+
+test "a mistake in a table is refused with the row that a spreadsheet shows" with scenarios {
+  with_table(
+    "within list: animals, food\nwithin word in list from words.csv\n",
+    "word,list,answer\nchicken,animals,yes\n,,\nbread,food,\"no,\nnever\"\nchicken,food,no\n",
+    () => expect_refused("words.csv, row 5: 'chicken' has a different 'answer' in row 2"),
+  )
+}
+
+test "a table that can't be read" with scenarios {
+  with_table("within word from words.csv", concat(["word\ncaf", [0xe9]]), () => {
+    expect_refused(`words.csv: can't read "s/words.csv": it isn't UTF-8 text`)
+    write_file("s/d", "within word from x.csv")
+    expect_refused(`x.csv: can't read "s/x.csv": no such file or folder`)
+  })
+}
+
+test "a table is named without a folder" with scenarios {
+  name = each("./words.csv", "../s/words.csv", "/s/words.csv", `s\words.csv`, "..", ".")
+  with_table("within word from {name}", "word\ncat", () => {
+    expect_refused("{name}: a table goes beside the design, and is named without a folder")
+  })
+}
+
+test "a table can't have a name that build could write" with scenarios {
+  name = each(
+    "Participants.csv",
+    "design.txt",
+    "BALANCE.TXT",
+    "participant-001.csv",
+    "Participant-1000000.CSV",
+  )
+  with_table("within face from {name}", "", () => {
+    write_file("s/{name}", "face,age\nf1,young\nf2,old\n")
+    expect_refused("{name}: build could write a file of that name, so use another")
+  })
+}
+
+test "a table may have any other name" with scenarios {
+  name = each(
+    "participant-1.csv",
+    "participant-000.csv",
+    "participant-0001.csv",
+    "participant-1000001.csv",
+    "001.csv",
+    "design.csv",
+    ".git",
+    "a: \"é\"\t*.csv ",
+  )
+  with_table("within face from \"{name.replace("\"", "\"\"")}\"", "", () => {
+    write_file("s/{name}", "face\nf1")
+    expect run_command("build s/d --seed 1 --out o").exit_code == 0
+    expect saved("o/{name}") == "face\nf1"
+  })
+}
+
+test "whatever fails, the lists are saved with their table or not at all" with scenarios {
+  with_table(colored_words, exported, () => check_all_or_nothing("build s/d --seed 1 --out o"))
 }

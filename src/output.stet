@@ -2,7 +2,9 @@
 import csv
 import file_trees { TreeWriter }
 import system
+import unicode
 import ./balance { Balance }
+import ./limits { Headcount }
 import ./plan { Plan }
 import ./session
 import ./summary
@@ -10,6 +12,22 @@ import ./tokens { Count }
 import ./warnings { Warnings }
 
 pub data Request { participants: Count, seed: Int, max_steps: Count }
+
+// What a folder has besides the lists and the copies of the design's tables.
+table Extra | file_name: Str {
+  balance   | "balance.txt"
+  roster    | "participants.csv"
+  design    | "design.txt"
+}
+
+// True if some build writes a file of this name, in any letter case, since many disks ignore that.
+pub fn could_write(name: Str) -> Bool {
+  folded = unicode.fold_simple(name)
+  if Extra.all.any(extra => extra.file_name == folded) { return true }
+
+  number = folded.trim_prefix("participant-").trim_suffix(".csv").to_int() else return false
+  Headcount.of(number) is some(participant) and session.file_name(participant) == folded
+}
 
 // Fails if the folder has anything in it, since those may be lists that people have already run.
 pub fn write(folder: Path, source: Str, plan: Plan, request: Request, found: Warnings) {
@@ -29,6 +47,7 @@ pub fn write(folder: Path, source: Str, plan: Plan, request: Request, found: War
     max_entries: Size.largest(),
     mode: 0o666,
     allow_empty_target: true,
+    allow_control_chars: true,  // A table's copy keeps its name, which may have a tab in it.
   }
 
   file_trees.save_tree_with(folder, options, (edit tree) => {
@@ -43,9 +62,14 @@ pub fn write(folder: Path, source: Str, plan: Plan, request: Request, found: War
       )
     }
 
-    add(edit tree, "balance.txt", heading(plan, request, found) + balance.tables(plan.design))
-    add(edit tree, "participants.csv", roster(plan, request.participants))
-    add(edit tree, "design.txt", source)
+    add(
+      edit tree,
+      Extra.balance.file_name,
+      heading(plan, request, found) + balance.tables(plan.design),
+    )
+    add(edit tree, Extra.roster.file_name, roster(plan, request.participants))
+    add(edit tree, Extra.design.file_name, source)
+    for own in plan.design.tables { add(edit tree, own.name, own.text) }
   })
 }
 
