@@ -2,6 +2,7 @@
 import server/scenarios {
   CommandResult, check_all_or_nothing, check_concurrent, read_file, run_command, write_file,
 }
+import ./catalog { Catalog }
 import ./lexicon { Lexicon, Trial, read_trials, share_tables }
 import ./lists { Row, accepted, affordable, full_rotation, read_rows }
 import ./model { Study }
@@ -567,4 +568,31 @@ test "a table may have any other name" with scenarios {
 
 test "whatever fails, the lists are saved with their table or not at all" with scenarios {
   with_table(colored_words, exported, () => check_all_or_nothing("build s/d --seed 1 --out o"))
+}
+
+// Enough participants for any catalog's rotation.
+const catalog_build = "--seed 1 --participants 4 --max-steps 20000"
+
+fn saved_lists(folder: Str) -> List<Text?> {
+  List.filled_by(4, index => read_file("{folder}/participant-00{index + 1}.csv"))
+}
+
+// The design s/d gives the same as s/typed, apart from its lists, which are left in o and typed.
+fn expect_same_reports() {
+  report = run_command("check s/d")
+  expect report.exit_code == 0 and report == run_command("check s/typed")
+  expect run_command("build s/d --out o {catalog_build}")
+    == run_command("build s/typed --out typed {catalog_build}")
+  for name in ["balance.txt", "participants.csv"] {
+    expect read_file("o/{name}") == read_file("typed/{name}")
+  }
+}
+
+test "a table gives the same lists, warnings and balance as typing it out" (catalog: Catalog)
+    with scenarios {
+  with_table(catalog.design(), catalog.csv(), () => {
+    write_file("s/typed", catalog.typed_out())
+    expect_same_reports()
+    expect saved_lists("o") == saved_lists("typed")
+  })
 }
