@@ -1,5 +1,6 @@
 // What the experimenter asked for, with every name resolved to a number.
 import ./block_order { BlockOrder }
+import ./conditional { Conditional }
 import ./demand { is_open, nothing_chosen, offered }
 import ./rules { Rule }
 import ./tokens { Count }
@@ -48,6 +49,7 @@ pub data Design {
   rounds: Count = 1,  // How often a participant goes through all the blocks.
   rules: List<Rule> = [],
   tables: List<Table> = [],
+  conditionals: List<Conditional> = [],  // In the order that they're first headed.
 }
 
 // The combination has to have a level for this factor's parent, and none yet for the factor.

@@ -596,3 +596,86 @@ test "a table gives the same lists, warnings and balance as typing it out" (cata
     expect saved_lists("o") == saved_lists("typed")
   })
 }
+
+const priming = """
+  within type: target, filler
+  within relation in type = target: related, unrelated
+  within relation in type = filler: none
+  within word in type from words.csv
+  rotate word over relation
+  at most 1 in a row with same answer
+  """
+
+const primes = """
+  word,type,prime when relation = related,prime when relation = unrelated,prime when relation = none,answer
+  nurse,target,doctor,bread,,yes
+  blick,filler,,,lamp,no
+  butter,target,bread,doctor,,yes
+  flirp,filler,,,"well, well",no
+  """
+
+// A list's rows without their numbers, sorted.
+fn trials_in(path: Str) -> List<Text> {
+  saved(path).lines()[1..].map(line => line.split(',').list()[3..].join(",")).sorted()
+}
+
+test "each trial gets its item's prime for its own condition" with scenarios {
+  with_table(priming, primes, () => {
+    expect run_command("build s/d --seed 1 --out o")
+      == CommandResult { stdout: "Wrote 2 trial lists.\n" }
+    expect saved("o/participant-001.csv").lines()[0]
+      == "participant,block,trial,type,relation,word,answer,prime"
+
+    fillers: List<Text> = ["filler,none,blick,no,lamp", `filler,none,flirp,no,"well, well"`]
+    expect trials_in("o/participant-001.csv")
+      == fillers + ["target,related,nurse,yes,doctor", "target,unrelated,butter,yes,doctor"]
+    expect trials_in("o/participant-002.csv")
+      == fillers + ["target,related,butter,yes,bread", "target,unrelated,nurse,yes,bread"]
+    expect run_command("check o/design.txt") == CommandResult {
+      stdout: """
+        Full rotation: 2 participants (1 group x 2 item lists x 1 block order)
+        Blocks for each participant: 1
+        Trials for each participant: 4
+
+        """,
+    }
+  })
+}
+
+const versions = """
+  between version: old, new
+  within relation: related, unrelated
+  within word from words.csv
+  rotate word over relation
+  """
+
+test "a trial that fits no column, or several, is refused even if its list isn't asked for"
+    with scenarios {
+  (second, message) = each(
+    (
+      "relation = unrelated and version = old",
+      "no 'prime' column fits the trials with version = new and relation = unrelated",
+    ),
+    (
+      "version = old",
+      "more than one 'prime' column fits the trials with version = old and relation = related: 'prime when relation = related', 'prime when version = old'",
+    ),
+  )
+  rows = "word,prime when relation = related,prime when {second}\nnurse,doctor,bread\nbutter,bread,doctor\n"
+  with_table(versions, rows, () => expect_refused("words.csv: {message}"))
+}
+
+test "when columns come after all the factors, in the order first headed, from any table"
+    with scenarios {
+  design = "within word from words.csv\nwithin face from faces.csv\nwithin c: x, y\nblocks by c"
+  with_table(design, "z when c = y,word,a when c = x,z when c = x\n1,cat,2,3", () => {
+    write_file("s/faces.csv", "face,m when word = cat,a when c = y,age\nf1,4,5,old")
+    _ = run_command("build s/d --seed 1 --out o")
+    expect saved("o/participant-001.csv") == """
+      participant,block,trial,word,face,age,c,z,a,m
+      1,1,1,cat,f1,old,x,3,2,4
+      1,2,2,cat,f1,old,y,1,5,4
+
+      """
+  })
+}

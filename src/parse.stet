@@ -1,7 +1,9 @@
 // Reads a design. README.md describes the language.
 part parse_table
 
+import unicode
 import ./block_order { BlockOrder }
+import ./conditional { Conditional, Source }
 import ./design { Choice, Design, Factor, FactorId, LevelId, Role, Rotation, Table }
 import ./limits { TooLarge }
 import ./rules { Likeness, Limit, Pattern, Rule }
@@ -13,19 +15,21 @@ pub const reserved_names: List<Text> = ["participant", "block", "trial"]
 
 // `load` returns the text of the table that has this name.
 pub fn parse(text: Str, load: fn(Str) -> Text fails BadTable = no_tables) -> Design {
-  var design = Design {}, others = List<Statement>()
+  var design = Design {}, others = List<Statement>(), tables = List<ItemTable>()
   for statement in tokens.statements(text) {
     var rest = copy statement
     if rest.accept("within") {
-      read_factor(edit design, edit rest, :within, load)
+      read_factor(edit design, edit rest, edit tables, :within, load)
     } else if rest.accept("between") {
-      read_factor(edit design, edit rest, :between, load)
+      read_factor(edit design, edit rest, edit tables, :between, load)
     } else {
       others.push(rest)
     }
   }
 
   // The rest comes second, so that it can name a factor from anywhere in the file.
+  for items in tables { read_when_columns(edit design, items) }
+
   var given = Set<Text>()
   for edit statement in others { read_setting(edit design, edit statement, edit given) }
 
@@ -42,6 +46,7 @@ pub fn parse(text: Str, load: fn(Str) -> Text fails BadTable = no_tables) -> Des
 fn read_factor(
   edit design: Design,
   edit statement: Statement,
+  edit tables: List<ItemTable>,
   role: Role,
   load: fn(Str) -> Text fails BadTable,
 ) {
@@ -51,7 +56,8 @@ fn read_factor(
 
   declared = Factor { name, role, parent, line: statement.line() }
   if statement.accept("from") {
-    return read_table(edit design, edit statement, declared, load)
+    tables.push(read_table(edit design, edit statement, declared, load))
+    return
   }
 
   if parent is some(outer) { under = read_level(design.factors[outer], edit statement) }

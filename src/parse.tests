@@ -183,3 +183,59 @@ test "a list with no rows can't be filled in by typing" {
   expect refusal(listed + "within w in list = b: y", "w,list\nx,a")
     == "t: its column 'w' is declared again on line 3 of the design"
 }
+
+const primed = "within w from t\nwithin c: x, \"y z\", \"\", \"#1\"\nbetween when: and\n"
+
+// A table with one more column, which has this heading.
+fn headed(heading: Str) -> Text { "w,n,\"{heading.replace("\"", "\"\"")}\"\ncat,1,dog" }
+
+fn expect_read_as(heading: Str, name: Str, pattern: Pattern) {
+  design = parse(primed, _ => headed(heading))
+  expect design.factors.size == 4
+  expect design.conditionals == [
+    Conditional {
+      name,
+      sources: [Source { table_name: "t", heading, pattern, item: 0, cells: ["dog"] }],
+    },
+  ]
+}
+
+test "a when heading may name any factors, quoted as in a rule" {
+  expect_read_as("p when c=x", "p", [(2, 0)])
+  expect_read_as(`p  when "c" = "y z" and n = 1 and w = cat`, "p", [(2, 1), (1, 0), (0, 0)])
+  expect_read_as(`# of keys: a, b when c = ""`, "# of keys: a, b", [(2, 2)])
+  expect_read_as(`"p when q" when c = "#1"`, "p when q", [(2, 3)])
+  expect_read_as("p\nwhen\nwhen = and\r\nand c = x", "p", [(3, 0), (2, 0)])
+}
+
+test "mistakes in a when heading" {
+  (heading, message) = each(
+    ("a=b", "expected 'when', but found '='"),
+    ("=", "expected a name for the column, but found '='"),
+    ("p if c = x", "expected 'when', but found 'if'"),
+    ("a = b when c = x", "expected 'when', but found '='"),
+    ("p when c =", "expected a level at the end of the line"),
+    ("p when c = y z", "'c' has no level named 'y'"),
+    ("p when d = x", "no factor named 'd' has been declared"),
+    ("p when c = x or n = 1", "expected 'and' or the end of the heading, but found 'or'"),
+    ("p when c = x and c = x", "a trial has only one level of 'c'"),
+    ("p when c = x # and n = 1", "quote a name that starts with #"),
+  )
+  expect refusal(primed, headed(heading)) == "t, row 1: in the heading '{heading}', {message}"
+}
+
+test "a when column isn't a factor, and can't have the name of one" {
+  expect refusal(primed + "blocks by p", headed("p when c = x"))
+    == "4: no factor named 'p' has been declared"
+  expect refusal(primed, headed("block when c = x"))
+    == "t, row 1: every list has a 'block' column, so use another name"
+
+  (name, line) = each(("w", 1), ("n", 1), ("c", 2))
+  expect refusal(primed, headed("{name} when c = x"))
+    == "t, row 1: '{name}' is the name of a factor on line {line} of the design"
+}
+
+test "an item's rows can't differ in a when column" {
+  expect refusal(listed, "w,list,p when list = a\nx,a,1\nx,b,")
+    == "t, row 3: 'x' has a different 'p when list = a' in row 2"
+}

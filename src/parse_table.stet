@@ -1,5 +1,9 @@
-// Declares a table's factors, as the lines that would type them out do.
+// Declares a table's factors, as the lines that would type them out do, and reads its `when`
+// columns.
 part of parse
+
+// A table whose factors have been declared. It has one of its rows for each level of `item`.
+data ItemTable { sheet: Sheet, item: FactorId }
 
 // What follows `within NAME [in PARENT] from`. `item` has no levels yet.
 fn read_table(
@@ -7,7 +11,7 @@ fn read_table(
   edit statement: Statement,
   item: Factor,
   load: fn(Str) -> Text fails BadTable,
-) {
+) -> ItemTable {
   name = statement.name("the name of a table")
   statement.finish()
   if item.role is :between {
@@ -15,11 +19,11 @@ fn read_table(
   }
 
   text = load(name)
-  declare_table(edit design, Sheet(name, text), Factor { ..item, source: name })
   design.tables.push(Table { name, text })
+  declare_table(edit design, Sheet(name, text), Factor { ..item, source: name })
 }
 
-fn declare_table(edit design: Design, sheet: Sheet, take item: Factor) {
+fn declare_table(edit design: Design, sheet: Sheet, take item: Factor) -> ItemTable {
   item_column = sheet.column(item.name)
   parent_column = item.parent.map(id => sheet.column(design.factors[id].name))
   for column, heading in sheet.headings {
@@ -27,17 +31,12 @@ fn declare_table(edit design: Design, sheet: Sheet, take item: Factor) {
   }
 
   rows = read_items(design, sheet, edit item, item_column, parent_column)
-  blank = Factor {
-    name: "",
-    role: :within,
-    line: item.line,
-    parent: design.factors.size,
-    source: sheet.name,
-  }
+  item_id = design.factors.size
+  blank = Factor { name: "", role: :within, line: item.line, parent: item_id, source: sheet.name }
 
   design.factors.push(item)
   for column, heading in sheet.headings {
-    if column == item_column or column == parent_column { continue }
+    if column == item_column or column == parent_column or is_when_heading(heading) { continue }
 
     var factor = Factor { ..blank, name: heading }
     for under, row in rows {
@@ -47,6 +46,8 @@ fn declare_table(edit design: Design, sheet: Sheet, take item: Factor) {
 
     design.factors.push(factor)
   }
+
+  ItemTable { sheet: Sheet { ..sheet, rows }, item: item_id }
 }
 
 fn check_name_is_free(design: Design, sheet: Sheet, name: Str) {
@@ -93,6 +94,50 @@ fn read_items(
   }
 
   first_rows
+}
+
+fn is_when_heading(heading: Str) -> Bool { heading.has('=') }
+
+fn read_when_columns(edit design: Design, items: ItemTable) {
+  sheet = items.sheet
+  for column, heading in sheet.headings {
+    if not is_when_heading(heading) { continue }
+
+    (name, pattern) = read_when_heading(design, heading) catch mistake {
+      fail sheet.bad_heading("in the heading '{heading}', {mistake.message}")
+    }
+
+    check_name_is_free(design, sheet, name)
+    at = design.conditionals.find_where(other => other.name == name) else design.conditionals.size
+    if at == design.conditionals.size {
+      design.conditionals.push(Conditional { name, sources: [] })
+    }
+
+    cells = sheet.rows.map(row => copy row.cells[column])
+    design.conditionals[at].sources.push(Source {
+      table_name: sheet.name,
+      heading,
+      pattern,
+      item: items.item,
+      cells,
+    })
+  }
+}
+
+// NAME when FACTOR = LEVEL and ...
+fn read_when_heading(design: Design, heading: Str) -> (Text, Pattern) {
+  var statement = tokens.heading(with_name_quoted(heading))
+  name = statement.name("a name for the column")
+  statement.need("when")
+  pattern = read_pattern(design, edit statement)
+  statement.finish("'and' or the end of the heading")
+  (name, pattern)
+}
+
+// Like any other heading, the name before `when` needs no quotes for its spaces or symbols.
+fn with_name_quoted(heading: Str) -> Text {
+  (name, some(rest)) = heading.cut_text(" when ") else return heading
+  if name.has('"') or name.has('=') { heading } else { "\"{unicode.trim(name)}\" when {rest}" }
 }
 
 pub fn no_tables(name: Str) -> Text { fail BadTable { name, message: "there's no such table" } }

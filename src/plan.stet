@@ -44,6 +44,7 @@ pub fn Plan.new(take design: Design) -> Plan {
   }
 
   limits.check(design)
+  for conditional in design.conditionals { conditional.check(design) }
 
   groups = make_groups(design)
   if groups.is_empty() { panic("every factor has a level") }

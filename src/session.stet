@@ -52,12 +52,17 @@ pub fn file_name(participant: Count) -> Text { "participant-{participant.zero_pa
 
 pub fn to_csv(design: Design, participant: Count, blocks: [Block]) -> Text {
   var out = csv.Writer.for_programs(',', line_ending: :lf), number = 0
-  out.write_row(parse.reserved_names + design.factors.map(factor => factor.name))
+  out.write_row(
+    parse.reserved_names
+      + design.factors.map(factor => factor.name)
+      + design.conditionals.map(column => column.name)
+  )
   for index, block in blocks {
     for trial in block.trials {
       number += 1
       place: List<Text> = ["{participant}", "{index + 1}", "{number}"]
-      out.write_row(place + design.level_names(trial))
+      cells = design.conditionals.map(column => column.cell(trial))
+      out.write_row(place + design.level_names(trial) + cells)
     }
   }
 

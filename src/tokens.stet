@@ -20,7 +20,11 @@ const symbols = ascii_set(":,=*")
 pub fn statements(text: Str) -> List<Statement> {
   var found = List<Statement>(), pending = List<Token>()
   for index, line in text.trim_prefix("\u{feff}").lines() {
-    split_line(line, index + 1, edit pending)
+    if line.chars.any(c => c < ' ' and c != '\t') {
+      fail Mistake { line: index + 1, message: "this line has a control character in it" }
+    }
+
+    split_line(line, index + 1, edit pending, has_comments: true)
     if pending.last() is some(last) and not (last.is_mark(",") or last.is_mark(":")) {
       found.push(Statement { tokens: replace(edit pending, []) })
     }
@@ -30,17 +34,25 @@ pub fn statements(text: Str) -> List<Statement> {
   found
 }
 
-// Adds the line's tokens to those that its statement has from earlier lines.
-fn split_line(text: Str, line: Int, edit tokens: List<Token>) {
-  if text.chars.any(c => c < ' ' and c != '\t') {
-    fail Mistake { line, message: "this line has a control character in it" }
-  }
+// A table's heading, in which a line break is just a space. Its mistakes are all on line 1.
+pub fn heading(text: Str) -> Statement {
+  var tokens = List<Token>()
+  split_line(text, 1, edit tokens, has_comments: false)
+  if tokens.is_empty() { panic("a heading isn't blank") }
+  Statement { tokens }
+}
 
+// Adds the line's tokens to those that its statement has from earlier lines.
+fn split_line(text: Str, line: Int, edit tokens: List<Token>, has_comments: Bool) {
   var scanner = scan.new(text)
   loop {
     _ = scanner.eat_chars_while(c => is_space(c))
     first = scanner.peek_byte() else return
     if scanner.eat("#") {
+      if not has_comments {
+        fail Mistake { line, message: "quote a name that starts with #" }
+      }
+
       // Guessing whether #ff0000 is a comment could drop a level without a word.
       if tokens.is_empty() or is_space(scanner.peek() else ' ') { return }
       fail Mistake { line, message: "put a space after # for a comment, or quote the level" }
