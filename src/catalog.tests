@@ -39,6 +39,9 @@ pub data Catalog {
   setting: Setting,
 }
 
+// Each word's prime in red, and in green.
+pub type Primes = [(Entry, Entry); word_count]
+
 // Each row's list and word, with the lists one after the other.
 pub fn Catalog.rows(self) -> List<(Text, Int)> {
   var rows = List<(Text, Int)>()
@@ -59,6 +62,18 @@ pub fn Catalog.csv(self) -> Text {
         "{answer.in_table},w{word},{if is_listed { list[..] } else { "" }},{file.in_table}\n"
       })
       .join("")
+}
+
+// The table with two more columns in front, which give each word a prime for each color.
+pub fn Catalog.primed_csv(self, primes: Primes) -> Text {
+  lines = @csv().lines().map(line => "{line}")
+  var text = "prime when color = green,prime when color = red,{lines[0]}\n"
+  for at, (_, word) in @rows() {
+    (red, green) = primes[word]
+    text += "{green.in_table},{red.in_table},{lines[at + 1]}\n"
+  }
+
+  text
 }
 
 fn Catalog.around(self, items: Str) -> Text {

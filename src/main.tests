@@ -2,7 +2,7 @@
 import server/scenarios {
   CommandResult, check_all_or_nothing, check_concurrent, read_file, run_command, write_file,
 }
-import ./catalog { Catalog }
+import ./catalog { Catalog, Primes }
 import ./lexicon { Lexicon, Trial, read_trials, share_tables }
 import ./lists { Row, accepted, affordable, full_rotation, read_rows }
 import ./model { Study }
@@ -606,7 +606,7 @@ const priming = """
   at most 1 in a row with same answer
   """
 
-const primes = """
+const primed_words = """
   word,type,prime when relation = related,prime when relation = unrelated,prime when relation = none,answer
   nurse,target,doctor,bread,,yes
   blick,filler,,,lamp,no
@@ -620,7 +620,7 @@ fn trials_in(path: Str) -> List<Text> {
 }
 
 test "each trial gets its item's prime for its own condition" with scenarios {
-  with_table(priming, primes, () => {
+  with_table(priming, primed_words, () => {
     expect run_command("build s/d --seed 1 --out o")
       == CommandResult { stdout: "Wrote 2 trial lists.\n" }
     expect saved("o/participant-001.csv").lines()[0]
@@ -677,5 +677,28 @@ test "when columns come after all the factors, in the order first headed, from a
       1,2,2,cat,f1,old,y,1,5,4
 
       """
+  })
+}
+
+test "each trial has its own row's cells, and a when column changes nothing else" (
+  catalog: Catalog,
+  primes: Primes,
+) with scenarios {
+  with_table(catalog.design(), catalog.primed_csv(primes), () => {
+    write_file("s/typed", catalog.typed_out())
+    expect_same_reports()
+    for index, typed in saved_lists("typed") {
+      var wanted = read_trials(typed else continue)
+      for edit trial in wanted {
+        word = trial.get("word")?.trim_prefix("w").to_int() else panic("a word is numbered")
+        (answer, file) = catalog.cells[word]
+        (red, green) = primes[word]
+        trial["answer"] = answer.text
+        trial["file"] = file.text
+        trial["prime"] = if trial.get("color") == "red" { red.text } else { green.text }
+      }
+
+      expect read_trials(saved_list("o", index + 1)) == wanted
+    }
   })
 }
