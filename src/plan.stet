@@ -34,6 +34,7 @@ pub type Plan {
     every pool in group.pools { @item_lists % pool.conditions.size == 0 }
   }
   claim every group in @groups { group.follows(@design) }
+  claim every column in @design.conditionals { column.covers(@design, nothing_chosen(@design)) }
   claim if @design.block_order is not :fixed {
     every group in @groups { group.is_balanced_by(@design, @item_lists, @block_orders) }
   }

@@ -41,6 +41,26 @@ pub proof fn complete_demand(design: Design, chosen: [LevelId?], trial: [LevelId
   complete_product(design, chosen, trial, chosen.size)
 }
 
+pub proof fn a_wanted_trial_has_what_is_chosen(
+  design: Design,
+  chosen: [LevelId?],
+  trial: [LevelId?],
+) {
+  claim if demand(design, chosen, trial) != 0 {
+    every id, level in chosen { level is none or level_in(trial, id) == level }
+  }
+
+  nonzero_product(design, chosen, trial, chosen.size)
+}
+
+proof fn nonzero_product(design: Design, chosen: [LevelId?], trial: [LevelId?], factors: Int) {
+  claim if product(design, chosen, trial, factors) != 0 {
+    every id in 0..factors { multiplier(design, chosen, trial, id) != 0 }
+  }
+
+  if factors > 0 { nonzero_product(design, chosen, trial, factors - 1) }
+}
+
 proof fn complete_product(design: Design, chosen: [LevelId?], trial: [LevelId?], factors: Int) {
   require factors <= chosen.size, every level in chosen { level is not none }
   claim product(design, chosen, trial, factors)
