@@ -12,6 +12,7 @@ proof fn pools_of_a_group(plan: Plan, group: Int, trial: Combination) {
   claim pools.sum(pool => pool.crossed(plan.design, trial))
     == demand(plan.design, plan.groups[group].levels, trial)
 
+  // The sum is part of what a plan claims of each of its groups.
   prove plan.groups[group].follows(plan.design)
 }
 
