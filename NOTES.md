@@ -25,7 +25,6 @@
 13. The saved folder alone, with the same seed, gives the same lists again.
 
 ## Other rules
-- There's no limit on the number of blocks or of conditions.
 - An order rule starts afresh in each block.
 - A partial rotation is written, with its warning, which comes before any others.
 - Item lists that differ in their number of blocks need a fixed order.
@@ -56,7 +55,8 @@
 - A table gives all the levels of its factors, so no other line can add to them. The levels of `list`
   that it uses have to be written above its own line.
 - A table that's a link to a file outside the design's folder can't be read.
-- The name before `when` in a heading may have spaces without being quoted. A heading has no comments.
+- The name before `when` in a heading may have spaces without being quoted. A line break in such a
+  heading is a space, and `#` starts no comment there.
 - `when` columns of one name make one column even if they're in different tables. One that fits no
   trial is allowed.
 - A comment needs a space after its #, unless it has a line to itself between statements. So a level

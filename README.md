@@ -15,13 +15,14 @@ and then gives any warnings. It doesn't search for orders. `build` writes one fu
 
 | File | What it holds |
 |-|-|
-| participant-001.csv and so on | A row for each trial: participant, block, trial and every factor |
+| participant-001.csv and so on | A row for each trial: participant, block, trial, every factor, and then any `when` columns |
 | balance.txt | The seed, any warnings, and counts taken from the lists: conditions, items by condition, uneven factors, blocks by position |
 | participants.csv | Each participant's group, item list and block order |
 | design.txt | A copy of the design |
+| words.csv, or any other table | An exact copy of each table that the design names |
 
 To add people later, build again with the same seed and a higher `--participants`. The earlier lists
-come out the same.
+come out the same. The saved folder is all that you need for that, since design.txt is a design.
 
 ## Writing a design
 
@@ -41,7 +42,8 @@ come out the same.
     never color = red then color = green
 
 A line that ends in a comma or a colon goes on to the next. Quote a name that starts with `#`, or has
-a space or one of `: , = *` in it. Factors are crossed unless they're nested or rotated.
+a space or one of `: , = *` in it. An empty level is written `""`. Factors are crossed unless
+they're nested or rotated.
 
 | Line | Meaning |
 |-|-|
@@ -49,6 +51,7 @@ a space or one of `: , = *` in it. Factors are crossed unless they're nested or 
 | `between hand: left, right` | Each participant gets one level. A combination of these is a group. |
 | `within cue: valid*3, invalid` | A weight. Each combination with `valid` comes three times as often. On a between factor, it triples the participants. |
 | `within word in list = tools: saw, axe` | Nesting. Give one line for each level of `list`, after that level's own line. Between factors can be nested in each other too. |
+| `within word from words.csv` | Items from a table, with a nested factor for each other column. See below. |
 | `rotate word over color, delay` | A participant gets each word in just one condition of color and delay, and the next item list moves it on by one. Each list of words needs a multiple of the number of conditions, counting their weights. |
 | `repeat 2` | Each trial comes twice in its block. |
 | `blocks by list, delay` | A block for each combination of these. Without this there's one block. |
@@ -64,6 +67,44 @@ every item list in every block order.
 
 Blocking by a rotated condition and by something nested in the items can give some of a group's
 participants more blocks than others. No order balances that, so it needs `block order fixed`.
+
+## Items from a spreadsheet
+
+    within relation: related, unrelated
+    within word from words.csv
+    rotate word over relation
+    at most 3 in a row with same answer
+
+| word | answer | prime when relation = related | prime when relation = unrelated |
+|-|-|-|-|
+| nurse | yes | doctor | bread |
+| butter | no | bread | doctor |
+
+The table's first row is its headings. The `word` column gives the items, in row order. Each other
+column is a factor that's nested in `word`, as if you'd typed it at that line, so rules, blocks and
+further nesting can name it. A design may have several tables, for within factors only.
+
+`within word in list from words.csv` also nests each row in the level that its `list` column gives.
+Declare `list` first, and give each of its levels a row. An item may have a row under each of several
+levels, if its other cells are the same.
+
+**A cell can depend on the condition.** The last two columns above make one column, `prime`, in the
+lists. Each trial gets its item's cell from the one that fits it. Any heading with `=` has to have
+this form. It may name any factors, joined by `and` and quoted as in a rule. The design is refused if
+any trial of a full rotation fits none of them, or several. These columns come after all the factors,
+in the order first headed. They aren't factors, so the design can't name them, and they change no
+count, order or warning.
+
+Save the table as CSV in UTF-8, in the design's own folder, and name it without a folder. It can't
+have a name that `build` could write, such as participants.csv, in any letter case. Wholly empty rows
+and columns are skipped, and the spaces at either end of a cell or heading are dropped. The rest is
+kept exactly, so `007` and `a*2` are just text, and an empty cell is the level `""`. An item itself
+can't be empty. A table of 20,000 rows and ten columns takes under a second to read.
+
+A mistake in a table writes nothing and has exit code 2. If one row is at fault, the message gives
+the number that a spreadsheet shows:
+
+    trials: words.csv, row 5: 'chicken' is already in row 2
 
 ## Warnings
 
@@ -96,14 +137,30 @@ A participant can have at most 1,000,000 trials, and a full rotation at most 1,0
 Both commands refuse a design that's over either, and `build` refuses `--participants` above
 1,000,000. A refusal names the limit, writes nothing and has exit code 2.
 
+There's no limit on blocks or conditions, but thousands of them are costly. balance.txt has an entry
+for each block in each position, and for each item in each condition, so twice as many take about
+four times the time and memory. These were measured on builds of a full rotation:
+
+| Design | Time | Memory | balance.txt |
+|-|-|-|-|
+| 1,000 blocks | 1 s | 100 MB | 6 MB |
+| 5,000 blocks | 25 s | 2.4 GB | 170 MB |
+| 5,000 blocks in a fixed order | 2 s | 1.1 GB | 170 MB |
+| 1,000 items rotated over 1,000 conditions | 1 s | 140 MB | 5 MB |
+| 5,000 items rotated over 5,000 conditions | 37 s | 4.3 GB | 145 MB |
+
+So tens of thousands can run out of memory, which ends a build with exit code 102 and no lists.
+Blocking by both the items and their conditions costs more again, even in `check`, which takes
+minutes for 1,000 of each.
+
 ## When there's no legal order
 
 Nothing is written, and the message names the participant and the block. It says whether no order
 exists, or the search used up its `--max-steps` (20 million for each block) and one still might.
 Raising that limit never changes an order that was found under a lower one.
 
-The exit code is 1 for no order, 2 for a mistake in the design or the command, and 3 if the folder
-couldn't be written.
+The exit code is 1 for no order, 2 for a mistake in the design, a table or the command, and 3 if the
+folder couldn't be written.
 
 ## How sure it is
 
@@ -125,7 +182,11 @@ Proved:
 - Arranging a participant's blocks never loses or adds a trial, or moves one to another block.
 - A list is made from just the design, the seed, the participant's number and `--max-steps`. The
   same list is then passed on to the balance table and to the CSV.
-- The program changes no file except by the library calls that save a new folder.
+- No design is accepted if a trial that its nesting allows fits none of a name's `when` columns, or
+  several. The cell that's looked up for a trial is its own item's, from the column that fits it.
+  Reading those columns and writing the cell into the list are only tested.
+- The program changes no file except by the library calls that save a new folder. Its own code reads
+  files in just two functions, one for the design and one for its tables.
 
 Checked on every run: each finished block is tested against every order rule, by code that's
 separate from the search. That check is proved to pass just the orders that keep the rules.
@@ -134,6 +195,12 @@ Only tested:
 - Reading the design, and which designs are refused, such as those whose items differ in their
   number of trials. Generated designs are compared with a separate model. They have three factors of
   up to three levels, items and a factor nested in those, and up to three order rules.
+- Reading a table, and its mistakes. Generated tables give the same lists, warnings and balance as
+  typing them out, and each trial's cells are compared with its item's row.
+- That `when` columns are refused only for a trial that a full rotation really has.
+- That a table is read only from the design's folder. package.stet has to let the program read any
+  file, since it has no way to name that folder.
+- That the saved folder has an exact copy of each table, and gives the same lists again.
 - The limit on trials, that a design within the limits is allowed, and that one over them is refused
   before it fills the memory. Generated designs are scaled to just within each limit and just past it.
 - That the warnings come exactly when a full rotation's lists call for them. They're compared with a
