@@ -1,9 +1,7 @@
 # Notes
 
 ## Open questions
-- If a table mixes the rows of its lists, should its items keep their row order, or be gathered list
-  by list, as typed lines have to be? They keep their row order. The lists and the counts are the
-  same either way, but the names in a warning and the rows of balance.txt may come in another order.
+None.
 
 ## What must always hold
 1. Each of my participants gets each combination exactly as often as my design demands.
@@ -22,10 +20,19 @@
     for a participant and 1,000,000 participants in a full rotation.
 11. Every trial carries the cells of its own item's row, for its own condition, exactly as read.
 12. Apart from `when` columns, a table gives the same lists, warnings and balance as typing it out.
+    Its items keep their row order, even if it mixes the rows of its lists, so then the names in a
+    warning and the rows of balance.txt may come in another order.
 13. The saved folder alone, with the same seed, gives the same lists again.
+14. Only the design and its tables are ever read.
+15. A rule that ends in `across blocks` is kept from a list's first trial to its last.
+16. A design without that ending gets the same lists from the same seed as it did before there was
+    one, and as fast.
 
 ## Other rules
-- An order rule starts afresh in each block.
+- An order rule starts afresh in each block, unless it ends in `across blocks`. Nothing carries from
+  one participant to the next. On any other line the ending is a mistake.
+- A block that can't follow on from the trials before it doesn't show that no list exists, since
+  those might have had another order. So I'm not told that none does.
 - A partial rotation is written, with its warning, which comes before any others.
 - Item lists that differ in their number of blocks need a fixed order.
 - Block positions are balanced within each group, so groups may differ in their number of blocks.
