@@ -212,3 +212,30 @@ test "a seed's list stays the same" {
   trials = make(plan, 3, 2027, 100_000)[0].trials
   expect trials.flat_map(trial => plan.design.level_names(trial)).join("") == "brbrgbgrgbrg"
 }
+
+test "a seed's list of several blocks stays the same" {
+  (design, words) = each(
+    ("within w: a, b, c, d\nrounds 3", "cadb bdca dbca"),
+    (
+      "within w: a, b, c, d, e, f\nrepeat 2\nrounds 3\nat least 3 between trials with same w",
+      "cbfedbacdefa edcfbeafdcba dabefacbfedc",
+    ),
+    (
+      "within w: a, b, c\nwithin t: x, y\nrepeat 3\nblocks by t\n"
+        + "at most 2 in a row with same w\nnever w = a then w = b",
+      "bbcbcaaca acbcbaacb",
+    ),
+    (
+      "within w: a, b, c, d, e, f, g, h\nrepeat 5\nrounds 2\nat least 7 between trials with same w",
+      "fchaedgb".repeat(5) + " " + "fhadgbce".repeat(5),
+    ),
+  )
+  expect spell(design, 3, 2027).join(" ") == words
+}
+
+// Each block of a list, as its trials' levels of the first factor.
+fn spell(design: Str, participant: Count, seed: Int, max_steps: Count = 100_000) -> List<Text> {
+  plan = Plan(parse.parse(design))
+  make(plan, participant, seed, max_steps)
+    .map(block => block.trials.map(trial => copy plan.design.level_names(trial)[0]).join(""))
+}
