@@ -16,7 +16,10 @@ pub type NoOrder =
   | impossible_together    // every order was ruled out
   | gave_up(steps: Int)    // there may be one
 
+// The block follows on from `before` under the rules that hold across blocks. So a failure only
+// speaks of the orders that come after those trials.
 pub fn arrange(
+  before: [Combination],
   trials: [Combination],
   rules: [Rule],
   edit rng: Rng,
@@ -25,36 +28,39 @@ pub fn arrange(
   claim if succeeds { is_permutation(result, trials) }
   claim if succeeds { keeps_all(result, rules) }
 
-  var order = cards.deal(trials, rules)
-  if Stock(order, rules).doomed_rule([], rules) is some(index) {
+  start = before.size
+  var order = cards.deal(before, trials, rules)
+  if Stock(order, start, rules).doomed_rule(order[..start], rules) is some(index) {
     fail NoOrder.impossible_rule(rules[index])
   }
 
   if rules.is_empty() {
-    rng.shuffle(edit order)
+    rng.shuffle(edit order[start..])
   } else {
-    search(edit order, rules, edit rng, max_steps)
-    stir(edit order, rules, edit rng)
+    search(edit order, start, rules, edit rng, max_steps)
+    stir(edit order, start, rules, edit rng)
   }
 
-  arranged = order.map(card => card.trial)
+  arranged = order[start..].map(card => card.trial)
   if not is_legal(arranged, rules) { panic("the search returned an order that breaks a rule") }
   arranged
 }
 
 // Gives the two searches ever longer turns, each from a new shuffle. The limit only cuts the last
 // turn short, so raising it never changes an order that was found under the lower one.
-fn search(edit order: List<Card>, rules: [Rule], edit rng: Rng, max_steps: Count) {
+fn search(edit order: List<Card>, start: Size, rules: [Rule], edit rng: Rng, max_steps: Count) {
   claim is_permutation(order, old order)
 
-  var steps_left: Int = max_steps, turn_steps = 1000 + 50 * order.size, is_repairing = true
+  var steps_left: Int = max_steps
+  var turn_steps = 1000 + 50 * (order.size - start)
+  var is_repairing = true
   while steps_left > 0 {
     steps = min(turn_steps, steps_left)
-    rng.shuffle(edit order)
+    rng.shuffle(edit order[start..])
     if is_repairing {
-      if repair.repair(edit order, rules, edit rng, steps) { return }
+      if repair.repair(edit order, start, rules, edit rng, steps) { return }
     } else {
-      match backtrack.search(edit order, rules, steps) {
+      match backtrack.search(edit order, start, rules, steps) {
         :found => return
         :exhausted => fail NoOrder.impossible_together
         :out_of_steps => turn_steps += turn_steps / 4

@@ -1,8 +1,8 @@
-import ./puzzles { Drawn, Puzzle, from_design }
+import ./puzzles { Drawn, LeadIn, Puzzle, from_design }
 
 fn solve(puzzle: Puzzle, seed: Int = 1, max_steps: Count = default_max_steps) -> List<Combination> {
   var rng = random.new(seed)
-  arrange(puzzle.trials, puzzle.rules, edit rng, max_steps)
+  arrange(puzzle.before, puzzle.trials, puzzle.rules, edit rng, max_steps)
 }
 
 fn expect_right_answer(puzzle: Puzzle, seed: Int) {
@@ -11,7 +11,7 @@ fn expect_right_answer(puzzle: Puzzle, seed: Int) {
     expect reason is :impossible_rule(_) | :impossible_together
     if reason is :impossible_rule(rule) {
       expect puzzle.rules.has(rule)
-      expect not Puzzle { trials: puzzle.trials, rules: [rule] }.has_legal_order()
+      expect not Puzzle { ..puzzle, rules: [rule] }.has_legal_order()
     }
 
     return
@@ -29,6 +29,18 @@ test "it says that no order exists, or blames one rule, just when that's true" (
 
 test "every tiny block gets the right answer under every kind of rule" {
   puzzles.for_each_tiny_puzzle(puzzle => expect_right_answer(puzzle, 1))
+}
+
+test "a block follows on from earlier trials just when it can" (
+  drawn: Drawn,
+  lead_in: LeadIn,
+  seed: u8,
+) {
+  expect_right_answer(drawn.puzzle().after(lead_in), seed)
+}
+
+test "every tiny block gets the right answer after any two trials" {
+  puzzles.for_each_tiny_sequel(puzzle => expect_right_answer(puzzle, 1))
 }
 
 test "the three ways to have no order" {
@@ -71,6 +83,15 @@ test "each legal order of a small block is about equally likely" {
   var seen = Map<List<Combination>, Int>()
   for seed in 0..2800 { seen.increment(solve(puzzle, seed)) }
   expect seen.size == 14
+  expect seen.all((_, count) => 150 <= count <= 250)
+}
+
+test "each order that can follow on is about equally likely" {
+  alone = from_design("within c: r*3, g*3\nwithin n: 1\nat most 2 in a row with same c")
+  puzzle = alone.after(LeadIn { trials: [(1, 0), (0, 0)], is_across_blocks: [true; 3] })
+  var seen = Map<List<Combination>, Int>()
+  for seed in 0..2400 { seen.increment(solve(puzzle, seed)) }
+  expect seen.size == 12
   expect seen.all((_, count) => 150 <= count <= 250)
 }
 

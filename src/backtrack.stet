@@ -9,13 +9,14 @@ pub type Outcome = found | exhausted | out_of_steps
 // The search at one position: where the next card to try is, and the kinds that have been tried.
 data Frame { next: Int, tried: Set<Int> = Set() }
 
-// The placed cards are at the front of `order`. The others are tried in the order they lie in.
-pub fn search(edit order: List<Card>, rules: [Rule], steps: Int) -> Outcome {
+// The placed cards are at the front of `order`, and those before `start` stay there. The others are
+// tried in the order they lie in.
+pub fn search(edit order: List<Card>, start: Size, rules: [Rule], steps: Int) -> Outcome {
   claim is_permutation(order, old order)
 
-  var stock = Stock(order, rules), earlier = List<Frame>(), frame = Frame { next: 0 }
+  var stock = Stock(order, start, rules), earlier = List<Frame>(), frame = Frame { next: start }
   for _ in 0..steps {
-    at = earlier.size
+    at = start + earlier.size
     if at == order.size { return :found }
 
     if frame.next == order.size {

@@ -1,11 +1,11 @@
-import ./puzzles { Drawn, Puzzle }
+import ./puzzles { Drawn, LeadIn, Puzzle }
 
 fn expect_right_answer(puzzle: Puzzle) {
-  var order = cards.deal(puzzle.trials, puzzle.rules)
-  outcome = search(edit order, puzzle.rules, 1_000_000)
+  var order = puzzle.deal()
+  outcome = search(edit order, puzzle.before.size, puzzle.rules, 1_000_000)
   if puzzle.has_legal_order() {
     expect outcome == :found
-    expect puzzle.allows(order.map(card => card.trial))
+    expect puzzle.allows(order[puzzle.before.size..].map(card => card.trial))
   } else {
     expect outcome == :exhausted
   }
@@ -13,6 +13,10 @@ fn expect_right_answer(puzzle: Puzzle) {
 
 test "it finds an order just when trying them all does" (drawn: Drawn) {
   expect_right_answer(drawn.puzzle())
+}
+
+test "it does so after earlier trials too" (drawn: Drawn, lead_in: LeadIn) {
+  expect_right_answer(drawn.puzzle().after(lead_in))
 }
 
 test "it decides every tiny block rightly" {
@@ -49,6 +53,6 @@ test "each kind of rule is decided rightly on both sides of what's possible" {
 
 test "running out of steps isn't taken for having tried everything" {
   puzzle = puzzles.from_design("within c: r*5, g*5\nat most 1 in a row with same c")
-  var order = cards.deal(puzzle.trials, puzzle.rules)
-  expect search(edit order, puzzle.rules, 5) == :out_of_steps
+  var order = puzzle.deal()
+  expect search(edit order, 0, puzzle.rules, 5) == :out_of_steps
 }

@@ -15,14 +15,22 @@ pub data Card {
   kind: Int,           // No rule can tell two cards of one kind apart.
 }
 
-pub fn deal(trials: [Combination], rules: [Rule]) -> List<Card> {
-  claim result.map(card => card.trial) == trials
+// The cards of the trials before a block, and then the block's own. The search never moves the
+// earlier ones, and they're free of any rule that starts afresh.
+pub fn deal(before: [Combination], trials: [Combination], rules: [Rule]) -> List<Card> {
+  claim result.map(card => card.trial) == before + trials
 
   var seen = List.filled(rules.size, Map<Combination, Int>()), kinds = Map<List<Int>, Int>()
   var dealt = List<Card>()
-  for trial in trials {
+  for at in 0..before.size + trials.size {
+    is_earlier = at < before.size
+    trial = if is_earlier { before[at] } else { trials[at - before.size] }
     var classes = List<Int>()
-    for index, rule in rules { classes.push(class_of(trial, rule.limit, edit seen[index])) }
+    for index, rule in rules {
+      applies = rule.is_across_blocks or not is_earlier
+      classes.push(if applies { class_of(trial, rule.limit, edit seen[index]) } else { free })
+    }
+
     kind = kinds.get_or_insert(classes, kinds.size)
     dealt.push(Card { trial, classes, kind })
   }

@@ -1,10 +1,14 @@
 // Small blocks with rules, and a judge of their orders, for the tests of the search.
+import ./cards { Card }
 import ./design { Combination }
 import ./parse { parse }
 import ./plan { Plan }
 import ./rules { Likeness, Limit, Pattern, Rule }
 
-pub data Puzzle { trials: List<Combination>, rules: List<Rule> }
+// `before` has the trials of earlier blocks, which needn't keep the rules among themselves.
+pub data Puzzle { before: List<Combination> = [], trials: List<Combination>, rules: List<Rule> }
+
+pub fn Puzzle.deal(self) -> List<Card> { cards.deal(@before, @trials, @rules) }
 
 // The first block of a design's first participant.
 pub fn from_design(text: Str) -> Puzzle {
@@ -25,6 +29,9 @@ pub type DrawnRule =
   | ban(DrawnPattern, DrawnPattern)
 
 pub data Drawn { trials: List<(Level, Level)>, rules: List<DrawnRule> }
+
+// Earlier trials, and which of a puzzle's rules reach back to them.
+pub data LeadIn { trials: List<(Level, Level)>, is_across_blocks: [Bool; 3] }
 
 fn DrawnPattern.pattern(self) -> Pattern {
   match self {
@@ -49,20 +56,32 @@ fn DrawnRule.limit(self) -> Limit {
   }
 }
 
+fn as_trials(drawn: [(Level, Level)]) -> List<Combination> {
+  drawn.map(((a, b)) => {
+    trial: Combination = [a, b]
+    trial
+  })
+}
+
+pub fn Puzzle.after(self, lead_in: LeadIn) -> Puzzle {
+  var puzzle = Puzzle { ..self, before: as_trials(lead_in.trials) }
+  for at, edit rule in puzzle.rules { rule.is_across_blocks = lead_in.is_across_blocks[at] }
+  puzzle
+}
+
 // Few enough trials that a test can try every order.
 pub fn Drawn.puzzle(self) -> Puzzle {
   Puzzle {
-    trials: @trials.first_items(7).map(((a, b)) => {
-      trial: Combination = [a, b]
-      trial
-    }),
+    trials: as_trials(@trials.first_items(7)),
     rules: @rules.first_items(3)
       .map(rule => Rule { limit: rule.limit(), line: 1, wording: "{rule}" }),
   }
 }
 
-// Runs the check on every block of up to five trials of four kinds, under each of these rules.
-pub fn for_each_tiny_puzzle(check: fn(Puzzle)) {
+const kinds: List<(Level, Level)> = [(0, 0), (0, 1), (1, 0), (1, 1)]
+
+// Runs the check on every block of up to this many trials of four kinds, under each of these rules.
+pub fn for_each_tiny_puzzle(check: fn(Puzzle), most_trials: Int = 5) {
   patterns: List<DrawnPattern> = [:one(0, 0), :one(0, 1), :one(1, 0), :both(0, 0), :both(0, 1)]
   var likenesses: List<DrawnLikeness> = [:same(0), :same(1), :same_in_both]
   var rules = List<DrawnRule>()
@@ -77,12 +96,21 @@ pub fn for_each_tiny_puzzle(check: fn(Puzzle)) {
     }
   }
 
-  kinds: List<(Level, Level)> = [(0, 0), (0, 1), (1, 0), (1, 1)]
   for code in 0..6.pow(4) {
     var trials = List<(Level, Level)>()
     for at, kind in kinds { trials.grow_by(code / 6.pow(at) % 6, kind) }
-    if trials.size > 5 { continue }
+    if trials.size > most_trials { continue }
     for rule in rules { check(Drawn { trials, rules: [rule] }.puzzle()) }
+  }
+}
+
+// The same for blocks of up to three trials, after any two, with the rule carried across.
+pub fn for_each_tiny_sequel(check: fn(Puzzle)) {
+  for first in kinds {
+    for second in kinds {
+      lead_in = LeadIn { trials: [first, second], is_across_blocks: [true; 3] }
+      for_each_tiny_puzzle(puzzle => check(puzzle.after(lead_in)), 3)
+    }
   }
 }
 
@@ -105,12 +133,20 @@ pub fn Puzzle.allows(self, order: [Combination]) -> Bool {
 }
 
 fn Puzzle.may_come_next(self, placed: [Combination], next: Combination) -> Bool {
-  @rules.all(rule => match rule.limit {
+  @rules.all(rule => if rule.is_across_blocks {
+    may_follow(@before + placed, next, rule.limit)
+  } else {
+    may_follow(placed, next, rule.limit)
+  })
+}
+
+fn may_follow(placed: [Combination], next: Combination, limit: Limit) -> Bool {
+  match limit {
     :run(most, likeness) => count_alike(placed.last_items(most), next, likeness) < most
     :gap(least, likeness) => count_alike(placed.last_items(least), next, likeness) == 0
     :ban(first, second) =>
       placed.last_items(1).all(last => misses(last, first) + misses(next, second) > 0)
-  })
+  }
 }
 
 fn count_alike(trials: [Combination], next: Combination, likeness: Likeness) -> Int {

@@ -13,7 +13,12 @@ pub type Limit =
   | gap(least: Count, Likeness)           // at least this many trials between two that are alike
   | ban(first: Pattern, second: Pattern)  // the second never comes right after the first
 
-pub data Rule { limit: Limit, line: Int, wording: Text }
+pub data Rule {
+  limit: Limit,
+  is_across_blocks: Bool = false,  // Otherwise it starts afresh in each block.
+  line: Int,
+  wording: Text,
+}
 
 // The next three say what a rule promises the experimenter, of any trials in any places. Nothing
 // runs them, and they mustn't call the check below, which is proved against them.

@@ -24,7 +24,7 @@ pub fn make(plan: Plan, participant: Count, seed: Int, max_steps: Count) -> List
   planned = plan.blocks(plan.seat(participant))
   var rng = random.stream(seed, participant), blocks = List<Block>()
   for index, block in planned {
-    trials = arrange(block.trials, plan.design.rules, edit rng, max_steps) catch reason {
+    trials = arrange([], block.trials, plan.design.rules, edit rng, max_steps) catch reason {
       fail Stuck { participant, block: index + 1, reason }
     }
 

@@ -9,36 +9,40 @@ const swaps_for_each_card = 30
 const cuts_for_each_card = 4
 const most_cuts = 2000  // A cut takes time in proportion to the block's size.
 
-pub fn stir(edit order: List<Card>, rules: [Rule], edit rng: Rng) {
+// The cards before `start` stay where they are.
+pub fn stir(edit order: List<Card>, start: Size, rules: [Rule], edit rng: Rng) {
   claim is_permutation(order, old order)
 
-  for _ in 0..min(cuts_for_each_card * order.size, most_cuts) {
-    try_cut(edit order, rules, edit rng)
+  size = order.size - start
+  for _ in 0..min(cuts_for_each_card * size, most_cuts) {
+    try_cut(edit order, start, rules, edit rng)
   }
 
-  for _ in 0..swaps_for_each_card * order.size { try_swap(edit order, rules, edit rng) }
+  for _ in 0..swaps_for_each_card * size { try_swap(edit order, start, rules, edit rng) }
 }
 
 // Where the rules are tight, a card can often move only a place or two, so half the swaps are
 // short.
-fn try_swap(edit order: List<Card>, rules: [Rule], edit rng: Rng) {
-  a = rng.below(order.size)
-  reach = if rng.below(2) == 0 { 3 } else { order.size }
-  b = (a + 1 + rng.below(reach)) % order.size
+fn try_swap(edit order: List<Card>, start: Size, rules: [Rule], edit rng: Rng) {
+  size = order.size - start
+  offset = rng.below(size)
+  reach = if rng.below(2) == 0 { 3 } else { size }
+  (a, b) = (start + offset, start + (offset + 1 + rng.below(reach)) % size)
   order.swap(a, b)
   if conflicts(order, a, rules) > 0 or conflicts(order, b, rules) > 0 { order.swap(a, b) }
 }
 
 // Exchanges two neighboring stretches. This carries cards far even where no single one could move.
-fn try_cut(edit order: List<Card>, rules: [Rule], edit rng: Rng) {
+fn try_cut(edit order: List<Card>, start: Size, rules: [Rule], edit rng: Rng) {
   claim is_permutation(order, old order)
 
-  (a, b) = (rng.below(order.size + 1), rng.below(order.size + 1))
-  (start, end) = (min(a, b), max(a, b))
-  moved = rng.below(end - start + 1)
-  exchange(edit order, start, start + moved, end)
-  if not [start, end - moved, end].all(seam => is_sound(order, seam, rules)) {
-    exchange(edit order, start, end - moved, end)
+  seams = order.size - start + 1
+  (a, b) = (start + rng.below(seams), start + rng.below(seams))
+  (from, end) = (min(a, b), max(a, b))
+  moved = rng.below(end - from + 1)
+  exchange(edit order, from, from + moved, end)
+  if not [from, end - moved, end].all(seam => is_sound(order, seam, rules)) {
+    exchange(edit order, from, end - moved, end)
   }
 }
 

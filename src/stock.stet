@@ -5,9 +5,11 @@ import ./rules { Rule }
 // For each rule, the number of cards left in each of its classes.
 pub type Stock { counts: List<List<Int>>, size: Int = 0 }
 
-pub fn Stock.new(order: [Card], rules: [Rule]) -> Stock {
+// The cards before `start` are already placed, but their classes need a count too.
+pub fn Stock.new(order: [Card], start: Size, rules: [Rule]) -> Stock {
   var stock = Stock { counts: List.filled(rules.size, List.filled(first_and_second + 1, 0)) }
   for card in order { stock.add(card) }
+  for card in order[..start] { stock.remove(card) }
   stock
 }
 
