@@ -16,6 +16,10 @@ pub type NoOrder =
   | impossible_together    // every order was ruled out
   | gave_up(steps: Int)    // there may be one
 
+pub fn NoOrder.rule(self) -> Rule? {
+  if self is :impossible_rule(rule) { rule } else { none }
+}
+
 // The block follows on from `before` under the rules that hold across blocks. So a failure only
 // speaks of the orders that come after those trials.
 pub fn arrange(

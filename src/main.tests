@@ -390,6 +390,97 @@ test "a search that runs out doesn't say that there's no order" with scenarios {
   })
 }
 
+const too_far_apart =
+  "within word: cat, dog, cow\nrounds 2\nat least 3 between trials with same word"
+
+test "check doesn't search, even if a rule holds across blocks" with scenarios {
+  with_design(too_far_apart + " across blocks", () => {
+    expect run_command("check d") == CommandResult {
+      stdout: """
+        Full rotation: 1 participant (1 group x 1 item list x 1 block order)
+        Blocks for each participant: 2
+        Trials for each participant: 6
+
+        """,
+    }
+  })
+}
+
+test "a word doesn't come back too soon where the rounds meet" with scenarios {
+  design = """
+    within word: cat, dog, cow, pig, hen, fox, owl, bee
+    within color: red, green
+    rotate word over color
+    rounds 10
+    at least 2 between trials with same word across blocks
+    """
+  with_design(design, () => {
+    expect run_command("build d --seed 1 --out o --participants 20")
+      == CommandResult { stdout: "Wrote 20 trial lists.\n" }
+    for participant in 1..=20 {
+      words = saved_list("o", participant).lines()[1..].map(row => row.split(',').list()[3])
+      expect words.size == 80
+      expect every at, word in words { not words[..at].last_items(2).has(word) }
+    }
+
+    expect saved("o/balance.txt").ends_with("with same word across blocks\n")
+  })
+}
+
+test "rules across blocks that can be kept" with scenarios {
+  design = each(
+    too_far_apart + "\nat most 1 in a row with same word across blocks",
+    "within blocks: across, down\nrounds 3\n"
+      + "never blocks = across then blocks = across across blocks",
+  )
+  with_design(design, () => {
+    expect run_command("build d --seed 1 --out o")
+      == CommandResult { stdout: "Wrote 1 trial list.\n" }
+  })
+}
+
+test "nothing carries from one participant to the next" with scenarios {
+  with_design("within word: cat\nat most 1 in a row with same word across blocks", () => {
+    expect run_command("build d --seed 1 --out o --participants 2")
+      == CommandResult { stdout: "Wrote 2 trial lists.\n" }
+  })
+}
+
+test "if a block can't follow on, nobody gets a list" with scenarios {
+  (others, rule, place) = each(
+    (
+      "within word: cat, dog, cow\nrounds 2\n",
+      "at least 3 between trials with same word across blocks",
+      "participant 1, block 2",
+    ),
+    (
+      "within task: read\nwithin word: cat, dog\nrounds 3\n",
+      "at most 5 in a row with task = read across blocks",
+      "participant 1, block 3",
+    ),
+    (
+      "within task: read, name\nwithin word: cat, dog\nblocks by task\n",
+      "never task = name then task = read across blocks",
+      "participant 2, block 2",
+    ),
+  )
+  with_design(others + rule, () => {
+    expect run_command("build d --seed 1 --out o") == refused(
+      1,
+      "{place}: no order was found that follows on from the blocks before it and keeps the rule "
+        + "on line {others.count("\n") + 1}, '{rule}', though there may be one. Nothing was written.",
+    )
+    expect read_file("o/participant-001.csv") is none
+  })
+}
+
+test "only a rule may end in across blocks" with scenarios {
+  with_design("within word: cat, dog\nrepeat 2 across blocks", () => {
+    expect run_command("check d")
+      == refused(2, "line 2: expected the end of the line, but found 'across'")
+  })
+}
+
 test "lists are never overwritten" with scenarios {
   with_design(stroop, () => {
     _ = run_command("build d --seed 1 --out o")

@@ -142,7 +142,13 @@ fn read_setting(edit design: Design, edit statement: Statement, edit given: Set<
   } else if accept_once(edit statement, "rounds", edit given) {
     design.rounds = statement.count(TooLarge.trials.limit)
   } else if read_limit(design, edit statement) is some(limit) {
-    design.rules.push(Rule { limit, line: statement.line(), wording: statement.wording() })
+    is_across_blocks = statement.accept("across blocks")
+    design.rules.push(Rule {
+      limit,
+      is_across_blocks,
+      line: statement.line(),
+      wording: statement.wording(),
+    })
   } else {
     fail statement.unexpected(
       "within, between, repeat, rotate, blocks by, block order, rounds, at most, at least or never"

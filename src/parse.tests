@@ -83,6 +83,45 @@ test "mistakes in rules" {
     == "2: a trial has only one level of 'same'"
 }
 
+test "any rule may end in across blocks, whatever its names are" {
+  factors = "within across: blocks, across\nwithin blocks: across, blocks\n"
+  (one, other) = (each("across", "blocks"), each("across", "blocks"))
+  rule = each(
+    "at most 2 in a row with same {one}",
+    "at least 2 between trials with same {one} and {other}",
+    "at least 2 between trials with {one} = {other}",
+    "never {other} = {one} then {one} = {other}",
+  )
+  [plain, carried] = parse("{factors}{rule}\n{rule} across blocks").rules else panic("two rules")
+  expect not plain.is_across_blocks and carried.is_across_blocks
+  expect carried.limit == plain.limit
+}
+
+test "across blocks is a mistake on any other line" {
+  line = each(
+    "within c: x",
+    "between c: x*2",
+    "within c in a = x: y",
+    "within c from t",
+    "repeat 2",
+    "rounds 2",
+    "rotate w over a",
+    "blocks by a",
+    "block order fixed",
+    "never a = x then a = x across blocks",
+  )
+  design = "within a: x\nwithin w: p\n{line}"
+  expect refusal(design, "c\nx") == "accepted"
+  message = refusal(design + " across blocks", "c\nx")
+  expect message.starts_with("3: ") and message.ends_with("the end of the line, but found 'across'")
+}
+
+test "the ending has to be whole and unquoted" {
+  ending = each("across", "blocks", "across rounds", `"across" blocks`, `"across blocks"`)
+  expect refusal("within a: x\nat most 1 in a row with same a {ending}")
+    .starts_with("2: expected the end of the line")
+}
+
 test "levels that start with # aren't dropped from a list that goes over several lines" {
   expect refusal("within color: white,\n  #ff0000, #00ff00,\n  black")
     == "2: put a space after # for a comment, or quote the level"

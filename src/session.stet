@@ -1,16 +1,16 @@
 // One participant's trials, in the order in which they're run.
 import csv
 import random
-import ./arrange { NoOrder, arrange }
 import ./design { Combination, Design }
 import ./parse
 import ./plan { Block, Plan, times_in }
 import ./promises { is_list_for }
 import ./rules { keeps_all }
+import ./sequence { Obstacle, arrange_blocks, is_arrangement }
 import ./tokens { Count }
 
 // Blocks are numbered from 1.
-pub data Stuck { participant: Count, block: Int, reason: NoOrder }
+pub data Stuck { participant: Count, block: Int, obstacle: Obstacle }
 
 // Each participant has their own stream of random numbers, so a list doesn't depend on the others.
 pub fn make(plan: Plan, participant: Count, seed: Int, max_steps: Count) -> List<Block>
@@ -22,13 +22,9 @@ pub fn make(plan: Plan, participant: Count, seed: Int, max_steps: Count) -> List
   }
 
   planned = plan.blocks(plan.seat(participant))
-  var rng = random.stream(seed, participant), blocks = List<Block>()
-  for index, block in planned {
-    trials = arrange([], block.trials, plan.design.rules, edit rng, max_steps) catch reason {
-      fail Stuck { participant, block: index + 1, reason }
-    }
-
-    blocks.push(Block { levels: block.levels, trials })
+  var rng = random.stream(seed, participant)
+  blocks = arrange_blocks(planned, plan.design.rules, edit rng, max_steps) catch unfinished {
+    fail Stuck { participant, block: unfinished.block, obstacle: unfinished.obstacle }
   }
 
   prove every trial: Combination { times_in(blocks, trial) == times_in(planned, trial) } by {
@@ -38,13 +34,6 @@ pub fn make(plan: Plan, participant: Count, seed: Int, max_steps: Count) -> List
   }
 
   blocks
-}
-
-// The same blocks in the same order, with no trial lost, added or moved to another block.
-pub spec fn is_arrangement(arranged: [Block], planned: [Block]) -> Bool {
-  arranged.size == planned.size and every at, block in arranged {
-    block.levels == planned[at].levels and is_permutation(block.trials, planned[at].trials)
-  }
 }
 
 // The width is fixed, so that a list keeps its name when more participants are added.
@@ -70,13 +59,5 @@ pub fn to_csv(design: Design, participant: Count, blocks: [Block]) -> Text {
 }
 
 pub fn Stuck.wording(self) -> Text {
-  why = match @reason {
-    :impossible_rule(rule) =>
-      "no order of its trials can keep the rule on line {rule.line}, '{rule.wording}'"
-    :impossible_together => "no order of its trials can keep all the rules"
-    :gave_up(steps) => "no legal order was found in {steps.with_noun("step", "steps")}, "
-      + "though there may be one. Try a higher --max-steps, or change the rules"
-  }
-
-  "participant {@participant}, block {@block}: {why}"
+  "participant {@participant}, block {@block}: {@obstacle.wording()}"
 }

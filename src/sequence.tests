@@ -1,0 +1,63 @@
+import ./parse { parse }
+import ./plan { Plan }
+
+// The first participant's blocks, each as its trials' levels of the first factor.
+fn spell(design: Str, seed: Int = 1, max_steps: Count = 1_000_000) -> List<Text> {
+  plan = Plan(parse(design))
+  var rng = random.new(seed)
+  arrange_blocks(plan.blocks(plan.seat(1)), plan.design.rules, edit rng, max_steps)
+    .map(block => block.trials.map(trial => copy plan.design.level_names(trial)[0]).join(""))
+}
+
+test "each kind of rule carries on into the next block" {
+  design = each(
+    "within w: a, b, c, d, e\nat least 4 between trials with same w",
+    "within w: a, b\nat most 1 in a row with same w",
+  )
+  expect Set.of(spell(design + " across blocks\nrounds 9", each(1..=5))).size == 1
+
+  text = spell("within w: a, b, c\nrounds 99\nnever w = a then w = b across blocks").join("")
+  expect text.contains("ba") and not text.contains("ab")
+}
+
+test "a run or a gap reaches back through several short blocks" {
+  design = "within w: a, b, c\nwithin t: x\nblocks by w\nrounds 3\n"
+  expect spell(design + "at most 9 in a row with same t across blocks").size == 9
+  expect spell(design + "at most 8 in a row with same t across blocks") fails Unfinished {
+    block: 9,
+    ..,
+  }
+
+  expect spell(design + "at least 2 between trials with same w across blocks").size == 9
+  expect spell(design + "at least 3 between trials with same w across blocks") fails Unfinished {
+    block: 4,
+    ..,
+  }
+}
+
+test "a rule without the ending starts afresh beside one that has it" {
+  design = "within w: a, b, c\nrounds 50\nat least 3 between trials with same w\n"
+  blocks = spell(design + "at most 1 in a row with same w across blocks")
+  expect every at in 1..50 { blocks[at][0] != blocks[at - 1][2] }
+  expect any at in 1..50 { blocks[at][0] == blocks[at - 1][1] }
+}
+
+test "a limit can be far longer than the list" {
+  design = "within w: a, b\nrounds 3\n"
+  expect spell(design + "at most {Int.max_value()} in a row with same w across blocks").size == 3
+  expect spell(
+    design + "at least {Int.max_value()} between trials with same w across blocks"
+  ) fails Unfinished { block: 2, obstacle: :dead_end(some(Rule { line: 3, .. })) }
+}
+
+test "a block that has no order even by itself is still said to have none" {
+  design = "within t: x, y\nwithin c in t = x: b\nwithin c in t = y: r*3, g\nblocks by t\n"
+  expect spell(design + "at most 1 in a row with same c across blocks") fails Unfinished {
+    block: 2,
+    obstacle: :own(:impossible_rule(Rule { line: 5, .. })),
+  }
+
+  expect spell(
+    design + "never c = r then c = g across blocks\nnever c = g then c = r"
+  ) fails Unfinished { block: 2, obstacle: :own(:impossible_together) }
+}
