@@ -32,7 +32,10 @@ None.
 - An order rule starts afresh in each block, unless it ends in `across blocks`. Nothing carries from
   one participant to the next. On any other line the ending is a mistake.
 - A block that can't follow on from the trials before it doesn't show that no list exists, since
-  those might have had another order. So I'm not told that none does.
+  those might have had another order. The search goes back and arranges them anew, and if its steps run
+  out, I'm told the furthest block that it reached and that there may still be an order.
+- Going back uses the `--max-steps` of the block that's stuck, at 1,000 steps for each trial that's
+  arranged again. So a block of over 20,000 trials is arranged again only under a higher limit.
 - A partial rotation is written, with its warning, which comes before any others.
 - Item lists that differ in their number of blocks need a fixed order.
 - Block positions are balanced within each group, so groups may differ in their number of blocks.

@@ -11,6 +11,11 @@ import ./tokens { Count }
 
 pub const default_max_steps = 20_000_000
 
+// The steps that are left for getting a list one block further.
+pub data Budget { max_steps: Count, left: Int }
+
+pub fn Budget.new(max_steps: Count) -> Budget { Budget { max_steps, left: max_steps } }
+
 pub type NoOrder =
   | impossible_rule(Rule)  // no order keeps this rule, even by itself
   | impossible_together    // every order was ruled out
@@ -27,7 +32,7 @@ pub fn arrange(
   trials: [Combination],
   rules: [Rule],
   edit rng: Rng,
-  max_steps: Count,
+  edit budget: Budget,
 ) -> List<Combination> {
   claim if succeeds { is_permutation(result, trials) }
   claim if succeeds { keeps_all(result, rules) }
@@ -41,7 +46,7 @@ pub fn arrange(
   if rules.is_empty() {
     rng.shuffle(edit order[start..])
   } else {
-    search(edit order, start, rules, edit rng, max_steps)
+    search(edit order, start, rules, edit rng, edit budget)
     stir(edit order, start, rules, edit rng)
   }
 
@@ -52,14 +57,14 @@ pub fn arrange(
 
 // Gives the two searches ever longer turns, each from a new shuffle. The limit only cuts the last
 // turn short, so raising it never changes an order that was found under the lower one.
-fn search(edit order: List<Card>, start: Size, rules: [Rule], edit rng: Rng, max_steps: Count) {
+fn search(edit order: List<Card>, start: Size, rules: [Rule], edit rng: Rng, edit budget: Budget) {
   claim is_permutation(order, old order)
 
-  var steps_left: Int = max_steps
   var turn_steps = 1000 + 50 * (order.size - start)
   var is_repairing = true
-  while steps_left > 0 {
-    steps = min(turn_steps, steps_left)
+  while budget.left > 0 {
+    steps = min(turn_steps, budget.left)
+    budget.left -= steps
     rng.shuffle(edit order[start..])
     if is_repairing {
       if repair.repair(edit order, start, rules, edit rng, steps) { return }
@@ -71,9 +76,8 @@ fn search(edit order: List<Card>, start: Size, rules: [Rule], edit rng: Rng, max
       }
     }
 
-    steps_left -= steps
     is_repairing = not is_repairing
   }
 
-  fail NoOrder.gave_up(max_steps)
+  fail NoOrder.gave_up(budget.max_steps)
 }

@@ -1,8 +1,8 @@
 import ./puzzles { Drawn, LeadIn, Puzzle, from_design }
 
 fn solve(puzzle: Puzzle, seed: Int = 1, max_steps: Count = default_max_steps) -> List<Combination> {
-  var rng = random.new(seed)
-  arrange(puzzle.before, puzzle.trials, puzzle.rules, edit rng, max_steps)
+  var rng = random.new(seed), budget = Budget(max_steps)
+  arrange(puzzle.before, puzzle.trials, puzzle.rules, edit rng, edit budget)
 }
 
 fn expect_right_answer(puzzle: Puzzle, seed: Int) {

@@ -467,8 +467,9 @@ test "if a block can't follow on, nobody gets a list" with scenarios {
   with_design(others + rule, () => {
     expect run_command("build d --seed 1 --out o") == refused(
       1,
-      "{place}: no order was found that follows on from the blocks before it and keeps the rule "
-        + "on line {others.count("\n") + 1}, '{rule}', though there may be one. Nothing was written.",
+      "{place}: no legal order was found in 20,000,000 steps that follows on from the earlier "
+        + "blocks under the rule on line {others.count("\n") + 1}, '{rule}', though there may be "
+        + "one. Try a higher --max-steps, or change the rules. Nothing was written.",
     )
     expect read_file("o/participant-001.csv") is none
   })

@@ -1,15 +1,22 @@
 // Arranges a participant's blocks one after another, so that each follows on from the trials
 // before.
 import random { Rng }
-import ./arrange { NoOrder, arrange }
+import ./arrange { Budget, NoOrder, arrange }
 import ./design { Combination }
 import ./plan { Block }
 import ./rules { Rule, is_legal, keeps_all }
 import ./tokens { Count }
 
+// Usually the block just before a dead end is to blame, so it gets this many new orders before the
+// search goes back one block more.
+const tries_at_each_depth = 20
+
+// Stirring takes no steps, so without this price a hopeless design would be retried for minutes.
+const steps_to_redo_a_trial = 1000
+
 pub type Obstacle =
-  | own(NoOrder)     // what it says holds of the block, whatever order the earlier ones have
-  | dead_end(Rule?)  // it couldn't follow on from the orders that were tried, perhaps for one rule
+  | own(NoOrder)                         // this is so whatever order the earlier blocks have
+  | dead_end(rule: Rule?, steps: Count)  // it followed on from none of the orders that were tried
 
 // Blocks are numbered from 1.
 pub data Unfinished { block: Int, obstacle: Obstacle }
@@ -25,26 +32,14 @@ pub fn arrange_blocks(
     every block in result { keeps_all(block.trials, rules) }
   }
 
-  carried = rules.filter(rule => rule.is_across_blocks)
-  reach = carried.map(rule => rule.limit.reach()).max() else 0
   var blocks = List<Block>()
-  for index, block in planned {
-    before = last_trials(blocks, reach)
-    trials = arrange(before, block.trials, rules, edit rng, max_steps) catch reason {
-      if before.is_empty() or reason is :gave_up(_) {
-        fail Unfinished { block: index + 1, obstacle: :own(reason) }
-      }
-
-      _ = arrange([], block.trials, rules, edit rng, max_steps) catch alone {
-        fail Unfinished { block: index + 1, obstacle: :own(alone) }
-      }
-
-      fail Unfinished { block: index + 1, obstacle: :dead_end(reason.rule()) }
+  for index in 0..planned.size {
+    extend(edit blocks, planned[..=index], rules, edit rng, max_steps) catch obstacle {
+      fail Unfinished { block: index + 1, obstacle }
     }
-
-    blocks.push(Block { levels: block.levels, trials })
   }
 
+  carried = rules.filter(rule => rule.is_across_blocks)
   if not carried.is_empty() and not is_legal(blocks.flat_map(block => block.trials), carried) {
     panic("the blocks were joined in a way that breaks a rule")
   }
@@ -57,6 +52,81 @@ pub spec fn is_arrangement(arranged: [Block], planned: [Block]) -> Bool {
   arranged.size == planned.size and every at, block in arranged {
     block.levels == planned[at].levels and is_permutation(block.trials, planned[at].trials)
   }
+}
+
+// Adds the last of the planned blocks to the others, which it may have to arrange anew.
+fn extend(
+  edit blocks: List<Block>,
+  planned: [Block],
+  rules: [Rule],
+  edit rng: Rng,
+  max_steps: Count,
+) {
+  var budget = Budget(max_steps)
+  add_next(edit blocks, planned, rules, edit rng, edit budget) catch reason {
+    if blocks.is_empty() or reach(rules) == 0 or reason is :gave_up(_) { fail Obstacle.own(reason) }
+
+    // It's no use going back for a block that has no order even by itself.
+    _ = arrange([], planned[blocks.size].trials, rules, edit rng, edit budget) catch alone {
+      fail Obstacle.own(alone)
+    }
+
+    if not retry(edit blocks, planned, rules, edit rng, edit budget) {
+      fail Obstacle.dead_end(reason.rule(), max_steps)
+    }
+  }
+}
+
+// Backs out of a dead end, and returns whether it then arranged all the planned blocks. The budget
+// only says when to stop, so raising it never changes a list that was found under a lower one.
+fn retry(
+  edit blocks: List<Block>,
+  planned: [Block],
+  rules: [Rule],
+  edit rng: Rng,
+  edit budget: Budget,
+) -> Bool {
+  var setbacks = Map<Int, Int>()  // For each position, since the search last got past it.
+  go_back(edit blocks, 1, edit budget)
+  while blocks.size < planned.size and budget.left > 0 {
+    edit count = setbacks.get_or_insert(blocks.size, 0)
+    add_next(edit blocks, planned, rules, edit rng, edit budget) catch _ {
+      count += 1
+      go_back(edit blocks, 1 + count / tries_at_each_depth, edit budget)
+      continue
+    }
+
+    count = 0
+  }
+
+  blocks.size == planned.size
+}
+
+fn go_back(edit blocks: List<Block>, depth: Int, edit budget: Budget) {
+  dropped = blocks.split_off(max(blocks.size - depth, 0))
+  budget.left -= steps_to_redo_a_trial * dropped.sum(block => block.trials.size)
+}
+
+fn add_next(
+  edit blocks: List<Block>,
+  planned: [Block],
+  rules: [Rule],
+  edit rng: Rng,
+  edit budget: Budget,
+) {
+  next = planned[blocks.size]
+  trials = arrange(last_trials(blocks, reach(rules)), next.trials, rules, edit rng, edit budget)
+  blocks.push(Block { levels: next.levels, trials })
+}
+
+// How many of the trials before a block can bear on it.
+fn reach(rules: [Rule]) -> Int {
+  var longest = 0
+  for rule in rules {
+    if rule.is_across_blocks { longest = max(longest, rule.limit.reach()) }
+  }
+
+  longest
 }
 
 // Up to `count` trials from the end of these blocks, in their order.
@@ -75,11 +145,16 @@ pub fn Obstacle.wording(self) -> Text {
   match self {
     :own(:impossible_rule(rule)) => "no order of its trials can keep {cite(rule)}"
     :own(:impossible_together) => "no order of its trials can keep all the rules"
-    :own(:gave_up(steps)) => "no legal order was found in {steps.with_noun("step", "steps")}, "
-      + "though there may be one. Try a higher --max-steps, or change the rules"
-    :dead_end(rule) => "no order was found that follows on from the blocks before it and keeps "
-      + "{rule.map(own => cite(own)) else "all the rules"}, though there may be one"
+    :own(:gave_up(steps)) => not_found(steps, "")
+    :dead_end(none, steps) => not_found(steps, " that follows on from the earlier blocks")
+    :dead_end(some(rule), steps) =>
+      not_found(steps, " that follows on from the earlier blocks under {cite(rule)}")
   }
+}
+
+fn not_found(steps: Int, condition: Str) -> Text {
+  "no legal order was found in {steps.with_noun("step", "steps")}{condition}, "
+    + "though there may be one. Try a higher --max-steps, or change the rules"
 }
 
 fn cite(rule: Rule) -> Text { "the rule on line {rule.line}, '{rule.wording}'" }

@@ -47,7 +47,7 @@ test "a limit can be far longer than the list" {
   expect spell(design + "at most {Int.max_value()} in a row with same w across blocks").size == 3
   expect spell(
     design + "at least {Int.max_value()} between trials with same w across blocks"
-  ) fails Unfinished { block: 2, obstacle: :dead_end(some(Rule { line: 3, .. })) }
+  ) fails Unfinished { block: 2, obstacle: :dead_end(some(Rule { line: 3, .. }), _) }
 }
 
 test "a block that has no order even by itself is still said to have none" {
@@ -60,4 +60,58 @@ test "a block that has no order even by itself is still said to have none" {
   expect spell(
     design + "never c = r then c = g across blocks\nnever c = g then c = r"
   ) fails Unfinished { block: 2, obstacle: :own(:impossible_together) }
+}
+
+test "a block is arranged anew if the next can't follow on from it" {
+  design = "within c: r*3, g\nrounds 2\nat most 2 in a row with same c across blocks"
+  expect spell(design, each(1..=20)) == ["rrgr", "rgrr"]
+}
+
+// The last block can follow on only if the first one starts with cat.
+test "the search goes back as far as the block that's to blame" {
+  design = """
+    within t: a, b, c, d, e, f
+    within w in t = a: cat, dog
+    within w in t = b: hen
+    within w in t = c: hen
+    within w in t = d: hen
+    within w in t = e: hen
+    within w in t = f: cat
+    blocks by t
+    block order fixed
+    at least 5 between trials with w = cat across blocks
+    """
+  expect spell(design, each(1..=10)).size == 6
+}
+
+// The first block of each round has to end in d.
+const one_way_out = """
+  within w: a, b, c, d
+  within t: x, y
+  blocks by t
+  never w = a and t = x then t = y across blocks
+  never w = b and t = x then t = y across blocks
+  never w = c and t = x then t = y across blocks
+  """
+
+test "a long list gets past a dead end in every round" {
+  for round in spell(one_way_out + "\nrounds 500").chunks(2) { expect round[0].ends_with("d") }
+}
+
+test "going back takes steps, and a higher limit changes no list" {
+  design = one_way_out + "\nrounds 2"
+  var found = 0, stopped = 0
+  for seed in 1..=20 {
+    for max_steps in 2000..40_000 by 1000 {
+      blocks = spell(design, seed, max_steps) catch _ {
+        stopped += 1
+        continue
+      }
+
+      found += 1
+      expect blocks == spell(design, seed)
+    }
+  }
+
+  expect found > 100 and stopped > 100
 }
