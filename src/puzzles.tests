@@ -56,7 +56,7 @@ fn DrawnRule.limit(self) -> Limit {
   }
 }
 
-fn as_trials(drawn: [(Level, Level)]) -> List<Combination> {
+pub fn as_trials(drawn: [(Level, Level)]) -> List<Combination> {
   drawn.map(((a, b)) => {
     trial: Combination = [a, b]
     trial
@@ -117,15 +117,27 @@ pub fn for_each_tiny_sequel(check: fn(Puzzle)) {
 // The rest of this file calls nothing of the program's, so that it can't share a slip with it.
 
 // Tries every order that starts legally, with none of the search's counting.
-pub fn Puzzle.has_legal_order(self) -> Bool { @can_finish([], @trials) }
+pub fn Puzzle.has_legal_order(self) -> Bool { @can_lead_into([]) }
 
-fn Puzzle.can_finish(self, placed: [Combination], left: [Combination]) -> Bool {
+// The same, and then every order of the blocks that come later.
+pub fn Puzzle.can_lead_into(self, later: [List<Combination>]) -> Bool {
+  @can_finish([], @trials, later)
+}
+
+fn Puzzle.can_finish(
+  self,
+  placed: [Combination],
+  left: [Combination],
+  later: [List<Combination>],
+) -> Bool {
   for at, trial in left {
     if left[..at].has(trial) or not @may_come_next(placed, trial) { continue }
-    if @can_finish(placed + [trial], left[..at] + left[at + 1..]) { return true }
+    if @can_finish(placed + [trial], left[..at] + left[at + 1..], later) { return true }
   }
 
-  left.is_empty()
+  if not left.is_empty() { return false }
+  next = later.first() else return true
+  Puzzle { before: @before + placed, trials: next, rules: @rules }.can_lead_into(later[1..])
 }
 
 pub fn Puzzle.allows(self, order: [Combination]) -> Bool {

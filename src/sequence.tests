@@ -1,5 +1,6 @@
 import ./parse { parse }
 import ./plan { Plan }
+import ./puzzles { Drawn, DrawnRule, LeadIn, Level, Puzzle, as_trials }
 
 // The first participant's blocks, each as its trials' levels of the first factor.
 fn spell(design: Str, seed: Int = 1, max_steps: Count = 1_000_000) -> List<Text> {
@@ -114,4 +115,30 @@ test "going back takes steps, and a higher limit changes no list" {
   }
 
   expect found > 100 and stopped > 100
+}
+
+test "a few short blocks get a list just when trying them all finds one" (
+  drawn: [List<(Level, Level)>; 3],
+  limits: (DrawnRule, DrawnRule),
+  is_second_carried: Bool,
+  seed: u8,
+) {
+  trials = drawn.map(own => as_trials(own.first_items(3))).filter(own => not own.is_empty())
+  rules = Drawn { trials: [], rules: [limits.0, limits.1] }.puzzle()
+    .after(LeadIn { trials: [], is_across_blocks: [true, is_second_carried, false] }).rules
+  start = Puzzle { trials: [], rules }
+  planned = trials.map(own => Block { levels: [], trials: own })
+  var rng = random.new(seed)
+  blocks = arrange_blocks(planned, rules, edit rng, 10_000_000) catch unfinished {
+    expect start.can_lead_into(trials[..unfinished.block - 1])
+    expect not start.can_lead_into(trials[..unfinished.block])
+    alone = Puzzle { trials: trials[unfinished.block - 1], rules }
+    expect (unfinished.obstacle is :dead_end(_, _)) == alone.has_legal_order()
+    return
+  }
+
+  for at, block in blocks {
+    before = blocks[..at].flat_map(earlier => earlier.trials)
+    expect Puzzle { before, trials: block.trials, rules }.allows(block.trials)
+  }
 }

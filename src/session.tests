@@ -2,7 +2,7 @@
 import ./lists { Row, accepted, affordable, full_rotation, read_rows }
 import ./model { Factor, Levels, Menu, Order, Sort, Study }
 import ./tokens { Mistake }
-import ./written_rules { Rule, can_finish }
+import ./written_rules { Reach, Rule, can_finish }
 
 const most_rows = 50_000
 
@@ -204,6 +204,44 @@ test "order rules are kept in every block, and change nothing but the order" (
 ) {
   study = accepted(affordable(drawn, 5000))
   expect_rules_kept(study, more.first_items(2) + [rule], Int(earlier) + 1, seed)
+}
+
+// The first `carried` rules end in `across blocks`. If they can't be kept, it tries fewer of them.
+fn expect_rules_carried(study: Study, rules: [Rule], carried: Int, participant: Count, seed: Int) {
+  free = list_of(study.design(), participant, seed)
+  var design = study.design()
+  for at, rule in rules {
+    design += rule.wording(free) + if at < carried { " across blocks\n" } else { "\n" }
+  }
+
+  rows = list_of(design, participant, seed) catch Stuck(stuck) {
+    block = free.filter(row => row.block == "{stuck.block}")
+    expect stuck.participant == participant and not block.is_empty()
+    if block.size <= 6 and not stuck.wording().contains("there may be one") {
+      expect not can_finish([], block, rules, free)
+    }
+
+    return expect_rules_carried(study, rules[1..], carried, participant, seed)
+  }
+
+  for rule in rules.first_items(carried) { expect rule.allows(rows, free) }
+  expect rows.map(row => copy row.block) == free.map(row => copy row.block)
+  for number, block in rows.group_by(row => copy row.block) {
+    expect counts(block) == counts(free.filter(row => row.block == number))
+    for rule in rules { expect rule.allows(block, free) }
+  }
+}
+
+test "a rule that ends in across blocks is kept from a list's first row to its last" (
+  drawn: Study,
+  rule: Rule,
+  more: List<Rule>,
+  carried: Reach,
+  earlier: u8,
+  seed: Int,
+) {
+  study = accepted(affordable(drawn, 5000))
+  expect_rules_carried(study, more.first_items(2) + [rule], carried, Int(earlier) + 1, seed)
 }
 
 // People rely on a seed to give them their lists again, so a change to this is a breaking change.
