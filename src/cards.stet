@@ -57,6 +57,18 @@ fn fits(trial: Combination, pattern: Pattern) -> Bool {
   true
 }
 
+// False if a rule can't reach back from a block to this trial, which is `distance` places before
+// it, or to any earlier one. `last` is the trial right before the block, whose run may go on into
+// it.
+pub fn may_reach(limit: Limit, distance: Int, trial: Combination, last: Combination) -> Bool {
+  match limit {
+    :run(most, :same(factors)) => distance <= most and factors.all(id => trial[id] == last[id])
+    :run(most, :both_match(pattern)) => distance <= most and fits(trial, pattern)
+    :gap(least, _) => distance <= least
+    :ban(_, _) => distance == 1
+  }
+}
+
 table ban_class(is_first: Bool, is_second: Bool) -> Int {
   true  | true  => first_and_second
   true  | false => first_only

@@ -20,14 +20,6 @@ pub data Rule {
   wording: Text,
 }
 
-// How many of the trials before one can bear on it.
-pub fn Limit.reach(self) -> Count {
-  match self {
-    :run(count, _) | :gap(count, _) => count
-    :ban(_, _) => 1
-  }
-}
-
 // The next three say what a rule promises the experimenter, of any trials in any places. Nothing
 // runs them, and they mustn't call the check below, which is proved against them.
 spec fn has_levels(trial: Combination, pattern: Pattern) -> Bool {

@@ -2,6 +2,7 @@
 // before.
 import random { Rng }
 import ./arrange { Budget, NoOrder, arrange }
+import ./cards { may_reach }
 import ./design { Combination }
 import ./plan { Block }
 import ./rules { Rule, is_legal, keeps_all }
@@ -64,7 +65,7 @@ fn extend(
 ) {
   var budget = Budget(max_steps)
   add_next(edit blocks, planned, rules, edit rng, edit budget) catch reason {
-    if blocks.is_empty() or reach(rules) == 0 or reason is :gave_up(_) { fail Obstacle.own(reason) }
+    if lead_in(blocks, rules).is_empty() or reason is :gave_up(_) { fail Obstacle.own(reason) }
 
     // It's no use going back for a block that has no order even by itself.
     _ = arrange([], planned[blocks.size].trials, rules, edit rng, edit budget) catch alone {
@@ -115,30 +116,27 @@ fn add_next(
   edit budget: Budget,
 ) {
   next = planned[blocks.size]
-  trials = arrange(last_trials(blocks, reach(rules)), next.trials, rules, edit rng, edit budget)
+  trials = arrange(lead_in(blocks, rules), next.trials, rules, edit rng, edit budget)
   blocks.push(Block { levels: next.levels, trials })
 }
 
-// How many of the trials before a block can bear on it.
-fn reach(rules: [Rule]) -> Int {
-  var longest = 0
-  for rule in rules {
-    if rule.is_across_blocks { longest = max(longest, rule.limit.reach()) }
-  }
-
-  longest
-}
-
-// Up to `count` trials from the end of these blocks, in their order.
-fn last_trials(blocks: [Block], count: Int) -> List<Combination> {
+// The trials at the end of these blocks that may bear on the next one, in their order.
+fn lead_in(blocks: [Block], rules: [Rule]) -> List<Combination> {
   var trials = List<Combination>()
   for block in reverse blocks {
-    if trials.size == count { break }
-    for trial in reverse block.trials.last_items(count - trials.size) { trials.push(trial) }
+    for trial in reverse block.trials {
+      last = trials.first() else trial
+      if not rules.any(
+        rule => rule.is_across_blocks and may_reach(rule.limit, trials.size + 1, trial, last)
+      ) {
+        return trials.reversed()
+      }
+
+      trials.push(trial)
+    }
   }
 
-  trials.reverse()
-  trials
+  trials.reversed()
 }
 
 pub fn Obstacle.wording(self) -> Text {

@@ -51,6 +51,13 @@ test "a limit can be far longer than the list" {
   ) fails Unfinished { block: 2, obstacle: :dead_end(some(Rule { line: 3, .. }), _) }
 }
 
+test "a run is followed back only as far as it goes" {
+  likeness = each("same w", "w = a")
+  plan =
+    Plan(parse("within w: b, a*2\nrounds 9\nat most 99 in a row with {likeness} across blocks"))
+  expect lead_in(plan.blocks(plan.seat(1)), plan.design.rules).size == 2
+}
+
 test "a block that has no order even by itself is still said to have none" {
   design = "within t: x, y\nwithin c in t = x: b\nwithin c in t = y: r*3, g\nblocks by t\n"
   expect spell(design + "at most 1 in a row with same c across blocks") fails Unfinished {
