@@ -1,7 +1,7 @@
 // Puts a block's trials in a random order that keeps every rule, or says why it couldn't.
 import random { Rng }
 import ./backtrack
-import ./cards { Card }
+import ./cards { Card, same_lead_in }
 import ./design { Combination }
 import ./repair
 import ./rules { Rule, is_legal, keeps_all }
@@ -39,6 +39,7 @@ pub fn arrange(
 
   start = before.size
   var order = cards.deal(before, trials, rules)
+  spec dealt = order
   if Stock(order, start, rules).doomed_rule(order[..start], rules) is some(index) {
     fail NoOrder.impossible_rule(rules[index])
   }
@@ -50,6 +51,8 @@ pub fn arrange(
     stir(edit order, start, rules, edit rng)
   }
 
+  proof only_the_block_moved(order, dealt, start)
+  prove dealt[start..].map(card => card.trial) == trials
   arranged = order[start..].map(card => card.trial)
   if not is_legal(arranged, rules) { panic("the search returned an order that breaks a rule") }
   arranged
@@ -58,7 +61,7 @@ pub fn arrange(
 // Gives the two searches ever longer turns, each from a new shuffle. The limit only cuts the last
 // turn short, so raising it never changes an order that was found under the lower one.
 fn search(edit order: List<Card>, start: Size, rules: [Rule], edit rng: Rng, edit budget: Budget) {
-  claim is_permutation(order, old order)
+  claim is_permutation(order, old order) and same_lead_in(order, old order, start)
 
   var turn_steps = 1000 + 50 * (order.size - start)
   var is_repairing = true
@@ -80,4 +83,13 @@ fn search(edit order: List<Card>, start: Size, rules: [Rule], edit rng: Rng, edi
   }
 
   fail NoOrder.gave_up(budget.max_steps)
+}
+
+proof fn only_the_block_moved(order: [Card], was: [Card], start: Int) {
+  require 0 <= start <= was.size, is_permutation(order, was), same_lead_in(order, was, start)
+  claim is_permutation(order[start..], was[start..])
+
+  prove order[..start] == was[..start]
+  prove order == order[..start] + order[start..]
+  prove was == was[..start] + was[start..]
 }

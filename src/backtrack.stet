@@ -1,6 +1,6 @@
 // Builds an order from the front, and backs up at a dead end. Given the steps, it tries every order
 // that the rules can tell apart, so it can show that there's none.
-import ./cards { Card, conflicts }
+import ./cards { Card, conflicts, same_lead_in }
 import ./rules { Rule }
 import ./stock { Stock }
 
@@ -12,10 +12,13 @@ data Frame { next: Int, tried: Set<Int> = Set() }
 // The placed cards are at the front of `order`, and those before `start` stay there. The others are
 // tried in the order they lie in.
 pub fn search(edit order: List<Card>, start: Size, rules: [Rule], steps: Int) -> Outcome {
-  claim is_permutation(order, old order)
+  claim is_permutation(order, old order) and same_lead_in(order, old order, start)
 
   var stock = Stock(order, start, rules), earlier = List<Frame>(), frame = Frame { next: start }
   for _ in 0..steps {
+    invariant same_lead_in(order, old order, start)
+    invariant frame.next >= start and every paused in earlier { paused.next > start }
+
     at = start + earlier.size
     if at == order.size { return :found }
 

@@ -38,6 +38,11 @@ pub fn deal(before: [Combination], trials: [Combination], rules: [Rule]) -> List
   dealt
 }
 
+// The cards before `start` haven't moved.
+pub spec fn same_lead_in(order: [Card], was: [Card], start: Int) -> Bool {
+  order.size == was.size and every at in 0..min(start, order.size) { order[at] == was[at] }
+}
+
 fn class_of(trial: Combination, limit: Limit, edit seen: Map<Combination, Int>) -> Int {
   match limit {
     :run(_, likeness) | :gap(_, likeness) => match likeness {

@@ -1,7 +1,7 @@
 // Improves an order by swapping cards. This is quick on long blocks and favors no part of a block,
 // but it's poor where the rules leave little room, and can't tell that no order exists.
 import random { Rng }
-import ./cards { Card, conflicts }
+import ./cards { Card, conflicts, same_lead_in }
 import ./rules { Rule }
 
 const tries_for_each_card = 8
@@ -16,11 +16,13 @@ pub fn repair(
   edit rng: Rng,
   steps: Int,
 ) -> Bool {
-  claim is_permutation(order, old order)
+  claim is_permutation(order, old order) and same_lead_in(order, old order, start)
 
   size = order.size - start
   var at: Int = start, tries = 0, clean_in_a_row = 0
   for _ in 0..steps {
+    invariant at >= start and same_lead_in(order, old order, start)
+
     if clean_in_a_row == size { break }
 
     is_clean = conflicts(order, at, rules) == 0

@@ -33,7 +33,7 @@ spec fn are_alike(a: Combination, b: Combination, likeness: Likeness) -> Bool {
   }
 }
 
-spec fn keeps(trials: [Combination], limit: Limit) -> Bool {
+pub spec fn keeps(trials: [Combination], limit: Limit) -> Bool {
   every late in 0..trials.size {
     every early in 0..late {
       match limit {

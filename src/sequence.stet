@@ -5,7 +5,7 @@ import ./arrange { Budget, NoOrder, arrange }
 import ./cards { may_reach }
 import ./design { Combination }
 import ./plan { Block }
-import ./rules { Rule, is_legal, keeps_all }
+import ./rules { Rule, is_legal, keeps, keeps_all }
 import ./tokens { Count }
 
 // Usually the block just before a dead end is to blame, so it gets this many new orders before the
@@ -28,10 +28,11 @@ pub fn arrange_blocks(
   edit rng: Rng,
   max_steps: Count,
 ) -> List<Block> {
-  claim if succeeds { is_arrangement(result, planned) }
   claim if succeeds {
-    every block in result { keeps_all(block.trials, rules) }
+    result.size == planned.size and is_legal_start(result, planned, rules)
   }
+
+  claim if succeeds { keeps_across(result, rules) }
 
   var blocks = List<Block>()
   for index in 0..planned.size {
@@ -46,6 +47,22 @@ pub fn arrange_blocks(
   }
 
   blocks
+}
+
+// The rules that end in `across blocks` hold of the whole list, as if it had no breaks.
+pub spec fn keeps_across(blocks: [Block], rules: [Rule]) -> Bool {
+  every rule in rules {
+    if rule.is_across_blocks { keeps(blocks.flat_map(block => block.trials), rule.limit) }
+  }
+}
+
+// The first few of the planned blocks, each in an order that keeps the rules within it.
+pub spec fn is_legal_start(blocks: [Block], planned: [Block], rules: [Rule]) -> Bool {
+  blocks.size <= planned.size and every at, block in blocks {
+    block.levels == planned[at].levels
+      and is_permutation(block.trials, planned[at].trials)
+      and keeps_all(block.trials, rules)
+  }
 }
 
 // The same blocks in the same order, with no trial lost, added or moved to another block.
@@ -63,6 +80,11 @@ fn extend(
   edit rng: Rng,
   max_steps: Count,
 ) {
+  proved require blocks.size + 1 == planned.size and is_legal_start(blocks, planned, rules)
+  claim if succeeds {
+    blocks.size == planned.size and is_legal_start(blocks, planned, rules)
+  }
+
   var budget = Budget(max_steps)
   add_next(edit blocks, planned, rules, edit rng, edit budget) catch reason {
     if lead_in(blocks, rules).is_empty() or reason is :gave_up(_) { fail Obstacle.own(reason) }
@@ -87,6 +109,9 @@ fn retry(
   edit rng: Rng,
   edit budget: Budget,
 ) -> Bool {
+  proved require is_legal_start(blocks, planned, rules)
+  claim is_legal_start(blocks, planned, rules) and result == (blocks.size == planned.size)
+
   var setbacks = Map<Int, Int>()  // For each position, since the search last got past it.
   go_back(edit blocks, 1, edit budget)
   while blocks.size < planned.size and budget.left > 0 {
@@ -115,6 +140,10 @@ fn add_next(
   edit rng: Rng,
   edit budget: Budget,
 ) {
+  proved require is_legal_start(blocks, planned, rules)
+  claim is_legal_start(blocks, planned, rules)
+  claim blocks.size == (old blocks).size + Int(succeeds)
+
   next = planned[blocks.size]
   trials = arrange(lead_in(blocks, rules), next.trials, rules, edit rng, edit budget)
   blocks.push(Block { levels: next.levels, trials })

@@ -6,7 +6,7 @@ import ./parse
 import ./plan { Block, Plan, times_in }
 import ./promises { is_list_for }
 import ./rules { keeps_all }
-import ./sequence { Obstacle, arrange_blocks, is_arrangement }
+import ./sequence { Obstacle, arrange_blocks, is_arrangement, keeps_across }
 import ./tokens { Count }
 
 // Blocks are numbered from 1.
@@ -20,6 +20,8 @@ pub fn make(plan: Plan, participant: Count, seed: Int, max_steps: Count) -> List
   claim if succeeds {
     every block in result { keeps_all(block.trials, plan.design.rules) }
   }
+
+  claim if succeeds { keeps_across(result, plan.design.rules) }
 
   planned = plan.blocks(plan.seat(participant))
   var rng = random.stream(seed, participant)

@@ -2,7 +2,7 @@
 // found it, such as leaving the commonest trials till last, which a participant could learn. Each
 // move is as likely as the one that undoes it, so the stirring favors no order of its own.
 import random { Rng }
-import ./cards { Card, conflicts }
+import ./cards { Card, conflicts, same_lead_in }
 import ./rules { Rule }
 
 const swaps_for_each_card = 30
@@ -11,7 +11,7 @@ const most_cuts = 2000  // A cut takes time in proportion to the block's size.
 
 // The cards before `start` stay where they are.
 pub fn stir(edit order: List<Card>, start: Size, rules: [Rule], edit rng: Rng) {
-  claim is_permutation(order, old order)
+  claim is_permutation(order, old order) and same_lead_in(order, old order, start)
 
   size = order.size - start
   for _ in 0..min(cuts_for_each_card * size, most_cuts) {
@@ -34,7 +34,7 @@ fn try_swap(edit order: List<Card>, start: Size, rules: [Rule], edit rng: Rng) {
 
 // Exchanges two neighboring stretches. This carries cards far even where no single one could move.
 fn try_cut(edit order: List<Card>, start: Size, rules: [Rule], edit rng: Rng) {
-  claim is_permutation(order, old order)
+  claim is_permutation(order, old order) and same_lead_in(order, old order, start)
 
   seams = order.size - start + 1
   (a, b) = (start + rng.below(seams), start + rng.below(seams))
@@ -47,7 +47,7 @@ fn try_cut(edit order: List<Card>, start: Size, rules: [Rule], edit rng: Rng) {
 }
 
 fn exchange(edit order: List<Card>, start: Int, middle: Int, end: Int) {
-  claim is_permutation(order, old order)
+  claim is_permutation(order, old order) and same_lead_in(order, old order, start)
 
   order[start..middle].reverse()
   order[middle..end].reverse()
