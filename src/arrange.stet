@@ -90,6 +90,4 @@ proof fn only_the_block_moved(order: [Card], was: [Card], start: Int) {
   claim is_permutation(order[start..], was[start..])
 
   prove order[..start] == was[..start]
-  prove order == order[..start] + order[start..]
-  prove was == was[..start] + was[start..]
 }
