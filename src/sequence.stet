@@ -65,13 +65,6 @@ pub spec fn is_legal_start(blocks: [Block], planned: [Block], rules: [Rule]) -> 
   }
 }
 
-// The same blocks in the same order, with no trial lost, added or moved to another block.
-pub spec fn is_arrangement(arranged: [Block], planned: [Block]) -> Bool {
-  arranged.size == planned.size and every at, block in arranged {
-    block.levels == planned[at].levels and is_permutation(block.trials, planned[at].trials)
-  }
-}
-
 // Adds the last of the planned blocks to the others, which it may have to arrange anew.
 fn extend(
   edit blocks: List<Block>,

@@ -6,7 +6,7 @@ import ./parse
 import ./plan { Block, Plan, times_in }
 import ./promises { is_list_for }
 import ./rules { keeps_all }
-import ./sequence { Obstacle, arrange_blocks, is_arrangement, keeps_across }
+import ./sequence { Obstacle, arrange_blocks, keeps_across }
 import ./tokens { Count }
 
 // Blocks are numbered from 1.
@@ -36,6 +36,13 @@ pub fn make(plan: Plan, participant: Count, seed: Int, max_steps: Count) -> List
   }
 
   blocks
+}
+
+// The same blocks in the same order, with no trial lost, added or moved to another block.
+pub spec fn is_arrangement(arranged: [Block], planned: [Block]) -> Bool {
+  arranged.size == planned.size and every at, block in arranged {
+    block.levels == planned[at].levels and is_permutation(block.trials, planned[at].trials)
+  }
 }
 
 // The width is fixed, so that a list keeps its name when more participants are added.
