@@ -58,6 +58,12 @@ pub fn arrange(
   arranged
 }
 
+// A rule that counting alone shows no order of these trials can keep. It may miss one.
+pub fn doomed_rule(trials: [Combination], rules: [Rule]) -> Rule? {
+  index = try Stock(cards.deal([], trials, rules), 0, rules).doomed_rule([], rules)
+  rules[index]
+}
+
 // Gives the two searches ever longer turns, each from a new shuffle. The limit only cuts the last
 // turn short, so raising it never changes an order that was found under the lower one.
 fn search(edit order: List<Card>, start: Size, rules: [Rule], edit rng: Rng, edit budget: Budget) {

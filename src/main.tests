@@ -446,13 +446,19 @@ test "nothing carries from one participant to the next" with scenarios {
   })
 }
 
+test "if two blocks can't keep a rule between them, nobody gets a list" with scenarios {
+  with_design(too_far_apart + " across blocks", () => {
+    expect run_command("build d --seed 1 --out o") == refused(
+      1,
+      "participant 1, block 2: no order of its trials and the previous block's can keep the rule "
+        + "on line 3, 'at least 3 between trials with same word across blocks'. Nothing was written.",
+    )
+    expect read_file("o/participant-001.csv") is none
+  })
+}
+
 test "if a block can't follow on, nobody gets a list" with scenarios {
   (others, rule, place) = each(
-    (
-      "within word: cat, dog, cow\nrounds 2\n",
-      "at least 3 between trials with same word across blocks",
-      "participant 1, block 2",
-    ),
     (
       "within task: read\nwithin word: cat, dog\nrounds 3\n",
       "at most 5 in a row with task = read across blocks",

@@ -1,7 +1,7 @@
 // Arranges a participant's blocks one after another, so that each follows on from the trials
 // before.
 import random { Rng }
-import ./arrange { Budget, NoOrder, arrange }
+import ./arrange { Budget, NoOrder, arrange, doomed_rule }
 import ./cards { may_reach }
 import ./design { Combination }
 import ./plan { Block }
@@ -17,6 +17,7 @@ const steps_to_redo_a_trial = 1000
 
 pub type Obstacle =
   | own(NoOrder)                         // this is so whatever order the earlier blocks have
+  | impossible_pair(Rule)                // no order of this block and the one before keeps the rule
   | dead_end(rule: Rule?, steps: Count)  // it followed on from none of the orders that were tried
 
 // Blocks are numbered from 1.
@@ -41,13 +42,15 @@ pub fn arrange_blocks(
     }
   }
 
-  carried = rules.filter(rule => rule.is_across_blocks)
-  if not carried.is_empty() and not is_legal(blocks.flat_map(block => block.trials), carried) {
+  across = carried(rules)
+  if not across.is_empty() and not is_legal(blocks.flat_map(block => block.trials), across) {
     panic("the blocks were joined in a way that breaks a rule")
   }
 
   blocks
 }
+
+fn carried(rules: [Rule]) -> List<Rule> { rules.filter(rule => rule.is_across_blocks) }
 
 // The rules that end in `across blocks` hold of the whole list, as if it had no breaks.
 pub spec fn keeps_across(blocks: [Block], rules: [Rule]) -> Bool {
@@ -86,6 +89,10 @@ fn extend(
     _ = arrange([], planned[blocks.size].trials, rules, edit rng, edit budget) catch alone {
       fail Obstacle.own(alone)
     }
+
+    // Nor is it for a gap that's wider than two blocks can give, which is an easy mistake to make.
+    pair = planned.last_items(2).flat_map(block => block.trials)
+    if doomed_rule(pair, carried(rules)) is some(rule) { fail Obstacle.impossible_pair(rule) }
 
     if not retry(edit blocks, planned, rules, edit rng, edit budget) {
       fail Obstacle.dead_end(reason.rule(), max_steps)
@@ -166,6 +173,8 @@ pub fn Obstacle.wording(self) -> Text {
     :own(:impossible_rule(rule)) => "no order of its trials can keep {cite(rule)}"
     :own(:impossible_together) => "no order of its trials can keep all the rules"
     :own(:gave_up(steps)) => not_found(steps, "")
+    :impossible_pair(rule) =>
+      "no order of its trials and the previous block's can keep {cite(rule)}"
     :dead_end(none, steps) => not_found(steps, " that follows on from the earlier blocks")
     :dead_end(some(rule), steps) =>
       not_found(steps, " that follows on from the earlier blocks under {cite(rule)}")

@@ -48,7 +48,7 @@ test "a limit can be far longer than the list" {
   expect spell(design + "at most {Int.max_value()} in a row with same w across blocks").size == 3
   expect spell(
     design + "at least {Int.max_value()} between trials with same w across blocks"
-  ) fails Unfinished { block: 2, obstacle: :dead_end(some(Rule { line: 3, .. }), _) }
+  ) fails Unfinished { block: 2, obstacle: :impossible_pair(Rule { line: 3, .. }) }
 }
 
 test "a run is followed back only as far as it goes" {
@@ -140,7 +140,14 @@ test "a few short blocks get a list just when trying them all finds one" (
     expect start.can_lead_into(trials[..unfinished.block - 1])
     expect not start.can_lead_into(trials[..unfinished.block])
     alone = Puzzle { trials: trials[unfinished.block - 1], rules }
-    expect (unfinished.obstacle is :dead_end(_, _)) == alone.has_legal_order()
+    expect (unfinished.obstacle is :own(_)) == not alone.has_legal_order()
+    if unfinished.obstacle is :impossible_pair(rule) {
+      expect rules.has(rule) and rule.is_across_blocks
+      expect not Puzzle { trials: [], rules: [rule] }.can_lead_into(
+        trials[..unfinished.block].last_items(2)
+      )
+    }
+
     return
   }
 

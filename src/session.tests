@@ -217,7 +217,12 @@ fn expect_rules_carried(study: Study, rules: [Rule], carried: Int, participant: 
   rows = list_of(design, participant, seed) catch Stuck(stuck) {
     block = free.filter(row => row.block == "{stuck.block}")
     expect stuck.participant == participant and not block.is_empty()
-    if block.size <= 6 and not stuck.wording().contains("there may be one") {
+    if stuck.obstacle is :impossible_pair(_) {
+      pair = free.filter(row => row.block == "{stuck.block - 1}") + block
+      if pair.size <= 6 {
+        expect not can_finish([], pair, rules.first_items(carried), free)
+      }
+    } else if block.size <= 6 and not stuck.wording().contains("there may be one") {
       expect not can_finish([], block, rules, free)
     }
 

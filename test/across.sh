@@ -41,11 +41,20 @@ echo 'at most 1000000 in a row with same word across blocks' >> design
 timeout 120 "$PROGRAM" build design --seed 1 --out long
 kept long 1000000 2
 
-# Going back to earlier blocks comes to an end, and leaves nothing behind.
+# The build fails with this message, and leaves nothing behind.
+stuck() {
+  code=0
+  timeout 120 "$PROGRAM" build design --seed 1 --out empty/lists 2> refusal || code=$?
+  test "$code" = 1
+  grep -q "$1" refusal
+  test -z "$(ls -A empty)"
+}
+
 mkdir empty
 design 120 2 120
-code=0
-timeout 120 "$PROGRAM" build design --seed 1 --out empty/lists 2> refusal || code=$?
-test "$code" = 1
-grep -q 'participant 1, block 2: .* rule on line 3' refusal
-test -z "$(ls -A empty)"
+stuck 'participant 1, block 2: no order .* rule on line 3'
+
+# Only the third block shows that this can't be kept. Going back to the others comes to an end.
+design 120 3 10
+printf 'within task: read\nat most 300 in a row with same task across blocks\n' >> design
+stuck 'participant 1, block 3: .* rule on line 6, .* there may be one'
