@@ -32,10 +32,12 @@ None.
 - An order rule starts afresh in each block, unless it ends in `across blocks`. Nothing carries from
   one participant to the next. On any other line the ending is a mistake.
 - A block that can't follow on from the trials before it doesn't show that no list exists, since
-  those might have had another order. The search goes back and arranges them anew, and if its steps run
-  out, I'm told the furthest block that it reached and that there may still be an order.
+  those might have had another order. The search goes back and arranges them anew. If its steps run
+  out, I'm told the furthest block that it reached, and that there may still be an order.
 - Going back uses the `--max-steps` of the block that's stuck, at 1,000 steps for each trial that's
-  arranged again. So a block of over 20,000 trials is arranged again only under a higher limit.
+  arranged again. So a block of 20,000 trials or more is arranged again only under a higher limit.
+  The search goes back only once it has shown that the block can't follow on.
+- balance.txt lists a rule with its ending, among the rules that were checked in every block.
 - A partial rotation is written, with its warning, which comes before any others.
 - Item lists that differ in their number of blocks need a fixed order.
 - Block positions are balanced within each group, so groups may differ in their number of blocks.
@@ -83,7 +85,8 @@ None.
   `--out`. The next build to the same place removes it.
 - A participant with a million trials takes about 200 MB, or 900 MB if they're all different.
 - A gap of hundreds of trials is slow. A participant takes about 1 s with a gap of 300 in a block of
-  1,200 trials, and 5 s with a gap of 900 in a block of 2,000.
+  1,200 trials, and 5 s with a gap of 900 in a block of 2,000. A gap of 999 across 20,000 blocks of
+  one trial takes 7 s.
 - A refusal usually takes under a second. If only the block orders pass the limit, and only because
   of one of the last groups, each earlier kind of group has its blocks counted first. That took 28 s
   for 1,000 groups whose blocks were nested in 16 other factors.

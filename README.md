@@ -62,11 +62,31 @@ they're nested or rotated.
 | `never color = red then color = green` | Green never comes right after red. |
 
 In a rule, `and` joins factors, as in `same color and word` or `color = red and delay = long`.
-**Rules hold within each block, and start afresh in the next.** A full rotation has every group with
-every item list in every block order.
+**A rule starts afresh in each block, unless it ends in `across blocks`.** A full rotation has every
+group with every item list in every block order.
 
 Blocking by a rotated condition and by something nested in the items can give some of a group's
 participants more blocks than others. No order balances that, so it needs `block order fixed`.
+
+## Rules across blocks
+
+If your participants go straight from one block into the next, end a rule in `across blocks`:
+
+    within word: cat, dog, cow, pig, hen, fox, owl, bee
+    within color: red, green
+    rotate word over color
+    rounds 10
+
+    at least 2 between trials with same word across blocks
+    at most 3 in a row with same color
+
+Now no word comes back too soon where two rounds meet, while a run of one color is still counted
+afresh in each block. Any of the three order rules may have the ending. It then holds over a
+participant's whole list, as if there were no breaks, so a run or a gap may reach back through several
+short blocks and into earlier rounds. Nothing carries from one participant to the next.
+
+On any other line the ending is a mistake. A factor or a level may still be named `across` or
+`blocks`. The ending changes nothing that `check` prints.
 
 ## Items from a spreadsheet
 
@@ -159,6 +179,13 @@ Nothing is written, and the message names the participant and the block. It says
 exists, or the search used up its `--max-steps` (20 million for each block) and one still might.
 Raising that limit never changes an order that was found under a lower one.
 
+Under a rule across blocks, each block is arranged to follow on from the trials before it. If it
+turns out that it can't, the search goes back and arranges earlier blocks anew, until that block's
+steps are used up. It can't try all their orders, so it says that none exists only if the block has
+none even by itself, or if counting shows that it and the previous block can't keep a rule, as with
+a gap of 120 among 120 words. Otherwise it says that there may be one, and names the rule that stood
+in the way if it can tell.
+
 The exit code is 1 for no order, 2 for a mistake in the design, a table or the command, and 3 if the
 folder couldn't be written.
 
@@ -189,7 +216,8 @@ Proved:
   files in just two functions, one for the design and one for its tables.
 
 Checked on every run: each finished block is tested against every order rule, by code that's
-separate from the search. That check is proved to pass just the orders that keep the rules.
+separate from the search. So is each whole list, against the rules that end in `across blocks`. That
+check is proved to pass just the orders that keep the rules.
 
 Only tested:
 - Reading the design, and which designs are refused, such as those whose items differ in their
@@ -212,8 +240,12 @@ Only tested:
   group's participants who have the same blocks.
 - That the search finds orders, and says that none exists or blames one rule only when that's so.
   It's compared with trying every order of small blocks, by a judge that shares no code with it.
+- That a block follows on from earlier ones whenever it can, that going back finds a list, and that
+  two blocks are blamed only if they have no order. These are compared with trying every order of up
+  to three short blocks.
 - That orders are well mixed. They're close to uniform in the tested cases, but that isn't guaranteed.
 - That every participant's list is written, and what `check`, the CSV files and the balance table
   say. The sizes and the table are compared with a recount of the lists of generated designs.
-- That a higher `--max-steps` changes no list. One test pins a seed's list against later changes.
+- That a higher `--max-steps` changes no list. Tests pin five designs' lists against later
+  changes.
 - That the folder appears whole or not at all, even after a crash, and is never overwritten.
