@@ -198,15 +198,18 @@ the program never stops with an error. src/promises.stet has the main claims.
 Proved:
 - A list has each trial exactly as often as its weights, `repeat` and `rounds` multiply out to, and
   none that the nesting or the participant's group rules out. If items are rotated, each is in just
-  one condition. A word that's written in two sets counts as two items.
+  one condition. A word that's written in two sets counts as two items. These are counts over the
+  whole list: that every round gets the same trials is only tested, on a few designs.
 - Each list shares out a set of rotated items among its conditions by their weights.
 - Over whole rotations, in every group, each item is given each of its conditions equally often, or
-  in proportion to their weights. A condition with more levels nested in it still has more trials.
+  in proportion to their weights. That isn't always an equal number of trials: if red has three
+  shades nested in it and green has one, a word has three red trials for each green one.
 - Over whole rotations, in every group, each block comes in each position equally, unless the order
-  is fixed. Each trial is in a block with its own levels.
+  is fixed.
+- Each trial is in the right kind of block. Under `blocks by list`, a block has trials of one list.
 - A rotation has each group as often as its weights say, with every item list in every block order.
 - No design is accepted whose full rotation has more than 1,000,000 participants.
-- Arranging a participant's blocks never loses or adds a trial, or moves one to another block.
+- Putting a participant's trials in order never loses or adds one, or moves one to another block.
 - A list is made from just the design, the seed, the participant's number and `--max-steps`. The
   same list is then passed on to the balance table and to the CSV.
 - No design is accepted if a trial that its nesting allows fits none of a name's `when` columns, or
@@ -215,14 +218,16 @@ Proved:
 - The program changes no file except by the library calls that save a new folder. Its own code reads
   files in just two functions, one for the design and one for its tables.
 
-Checked on every run: each finished block is tested against every order rule, by code that's
-separate from the search. So is each whole list, against the rules that end in `across blocks`. That
-check is proved to pass just the orders that keep the rules.
+Checked on every build: each finished block is tested against every order rule, and each whole list
+against the rules that end in `across blocks`. If a rule were broken, the build would stop with no
+lists. That check is separate from the search, and is proved to pass just the orders that keep the
+rules.
 
 Only tested:
-- Reading the design, and which designs are refused, such as those whose items differ in their
-  number of trials. Generated designs are compared with a separate model. They have three factors of
-  up to three levels, items and a factor nested in those, and up to three order rules.
+- Reading the design, including its order rules and their `across blocks` endings, and which designs
+  are refused, such as those whose items differ in their number of trials. Generated designs are
+  compared with a separate model. They have three factors of up to three levels, items and a factor
+  nested in those, and up to three order rules.
 - Reading a table, and its mistakes. Generated tables give the same lists, warnings and balance as
   typing them out, and each trial's cells are compared with its item's row.
 - That `when` columns are refused only for a trial that a full rotation really has.
@@ -240,9 +245,9 @@ Only tested:
   group's participants who have the same blocks.
 - That the search finds orders, and says that none exists or blames one rule only when that's so.
   It's compared with trying every order of small blocks, by a judge that shares no code with it.
-- That a block follows on from earlier ones whenever it can, that going back finds a list, and that
-  two blocks are blamed only if they have no order. These are compared with trying every order of up
-  to three short blocks.
+- That the search finds a list under rules across blocks, and says that two blocks can't keep a rule
+  only when that's so. It's compared with trying every order of up to three short blocks. With longer
+  blocks it can miss a list that exists, and then says that there may be one.
 - That orders are well mixed. They're close to uniform in the tested cases, but that isn't guaranteed.
 - That every participant's list is written, and what `check`, the CSV files and the balance table
   say. The sizes and the table are compared with a recount of the lists of generated designs.
