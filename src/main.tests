@@ -103,6 +103,29 @@ test "a design that can't be read" with scenarios {
   })
 }
 
+test "a comma in a number is refused" with scenarios {
+  (levels, number) = each(("valid*1,000, invalid*250", "1,000"), ("$500, $1,250.50", "$1,250.50"))
+  with_design("within side: left, right\nwithin cue: {levels}\n", () => {
+    expect run_command(each("check d", "build d --seed 1 --out o")) == refused(
+      2,
+      "line 2: the comma in '{number}' may be part of a number, so drop the comma, quote the level "
+        + "or put a space after the comma",
+    )
+    expect read_file("o/design.txt") is none
+  })
+}
+
+test "other commas beside digits are allowed" with scenarios {
+  design = """
+    within amount: $500, "$1,000"   # never above 1,000
+    within soa: 50,75,1000
+    within delay: 100, 200
+    """
+  with_design(design, () => {
+    expect run_command("check d").stdout.ends_with("Trials for each participant: 12\n")
+  })
+}
+
 fn saved(path: Str) -> Text { read_file(path) else panic("the file wasn't written") }
 
 test "build writes a list for each participant of a rotation" with scenarios {
