@@ -162,6 +162,58 @@ test "however a list is laid out, it has every level that was written or is refu
   expect design.factors[0].levels == entries.map(entry => "{entry.1.level}")
 }
 
+// Among them are all the ways for a level to begin or end, as far as a comma beside it can tell.
+table Numeral | written: Str | level: Str | ends_in_digit: Bool | starts_with_just_three: Bool {
+  one_digit   | "0"          | "0"        | true                | false
+  two_digits  | "50"         | "50"       | true                | false
+  zeros       | "000"        | "000"      | true                | true
+  hundreds    | "100"        | "100"      | true                | true
+  four_digits | "1000"       | "1000"     | true                | false
+  price       | "$1"         | "$1"       | true                | false
+  cents       | "250.50"     | "250.50"   | true                | true
+  decimal     | "1.5"        | "1.5"      | true                | false
+  unit        | "500€"       | "500€"     | false               | true
+  weighted    | "valid*1"    | "valid"    | true                | false
+  both        | "200*3"      | "200"      | true                | true
+  quoted      | `"300,000"`  | "300,000"  | false               | false
+}
+
+test "a list is refused just if a comma may be part of a number, and otherwise has its levels" (
+  drawn: List<(Break?, Numeral)>,
+  role: Role,
+  is_nested: Bool,
+) {
+  entries = drawn.group_by(entry => entry.1).map((_, alike) => alike[0])
+  var text = "between g: p # 1,000\n{role.name} a{if is_nested { " in g = p" } else { "" }}: x1"
+  var is_after_digit = true, doubtful_lines = List<Int>()
+  for (gap, numeral) in entries {
+    if gap is none and is_after_digit and numeral.starts_with_just_three {
+      doubtful_lines.push(text.count("\n") + 1)
+    }
+
+    text += ",{gap?.written else ""}{numeral.written}"
+    is_after_digit = numeral.ends_in_digit
+  }
+
+  if doubtful_lines.first() is some(line) {
+    expect refusal(text).starts_with("{line}: the comma in ")
+  } else {
+    expect parse(text).factors[1].levels[1..] == entries.map(entry => "{entry.1.level}")
+  }
+}
+
+test "a comma in a number is blamed, and not the pieces that it leaves" {
+  levels = each("$1, $1,000", "1,000,000", "x*0,500", "1,000 ms")
+  expect refusal("within a: {levels}").starts_with("1: the comma in ")
+}
+
+test "a comma between digits is doubted only among levels" {
+  factors = "within w: a\nwithin f1: x\nwithin 100: y\n"
+  expect refusal(factors + each("blocks by f1,100", "rotate w over f1,100")) == "accepted"
+  expect refusal(factors + "repeat 1,000") == "4: expected the end of the line, but found ','"
+  expect refusal("within w from t", "w,n\n1,000") == "accepted"
+}
+
 test "a table's columns are factors, declared at its line in column order" {
   design = parse(
     "within a: x\nwithin word from t.csv\nwithin key in answer = \"\": none\nwithin key in answer = no: j",
