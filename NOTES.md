@@ -27,6 +27,9 @@ None.
 15. A rule that ends in `across blocks` is kept from a list's first trial to its last.
 16. A design without that ending gets the same lists from the same seed as it did before there was
     one, and as fast.
+17. No list is written from a design whose typed levels have a comma with a digit right before it,
+    and three digits but no fourth right after it. This is an exception to 5, 9, 13 and 16, but a
+    space after each such comma gives the lists that the design had before.
 
 ## Other rules
 - An order rule starts afresh in each block, unless it ends in `across blocks`. Nothing carries from

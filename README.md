@@ -45,6 +45,13 @@ A line that ends in a comma or a colon goes on to the next. Quote a name that st
 a space or one of `: , = *` in it. An empty level is written `""`. Factors are crossed unless
 they're nested or rotated.
 
+**A comma in a number is refused.** In a typed list of levels, that's a comma with a digit right before
+it, and three digits but no fourth right after it, as in `valid*1,000` or `$1,250.50`. Drop the comma,
+quote the level or put a space after the comma. Quoted names, comments and tables aren't affected.
+The rule can't tell what you meant. `1,2,3`, `500,1000` and even `0,5` are split at each comma, while
+`100,200,300` is refused, even in a folder that an earlier version saved. Add the spaces, and you get
+the same lists as before.
+
 | Line | Meaning |
 |-|-|
 | `within color: red, green` | Every participant gets every level. |

@@ -101,6 +101,8 @@ fn declare(edit design: Design, take factor: Factor) -> FactorId {
 fn why_reserved(name: Str) -> Text { "every list has a '{name}' column, so use another name" }
 
 fn read_choices(edit factor: Factor, edit statement: Statement) -> List<Choice> {
+  statement.check_commas()
+
   weighed: TooLarge = if factor.role is :between { :participants } else { :trials }
   var choices = List<Choice>(), listed = Set<LevelId>()
   loop {

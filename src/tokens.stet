@@ -8,13 +8,16 @@ pub type Count = Int where it >= 1
 
 // A quoted word is never taken for a keyword or a symbol.
 type TokenKind = word | quoted | symbol
-data Token { kind: TokenKind, text: Text, line: Int }
+
+// It's joined if it follows the token before it with no space or line break.
+data Token { kind: TokenKind, text: Text, line: Int, is_joined: Bool }
 
 type Tokens = List<Token> where it.size > 0
 
 pub type Statement { tokens: Tokens, used: Size = 0 }
 
 const symbols = ascii_set(":,=*")
+const digits = ascii_set("0123456789")
 
 // A statement takes one line, and goes on to the next if that ends with a comma or a colon.
 pub fn statements(text: Str) -> List<Statement> {
@@ -46,7 +49,7 @@ pub fn heading(text: Str) -> Statement {
 fn split_line(text: Str, line: Int, edit tokens: List<Token>, has_comments: Bool) {
   var scanner = scan.new(text)
   loop {
-    _ = scanner.eat_chars_while(c => is_space(c))
+    is_joined = scanner.eat_chars_while(c => is_space(c)).is_empty() and scanner.offset() > 0
     first = scanner.peek_byte() else return
     if scanner.eat("#") {
       if not has_comments {
@@ -57,13 +60,18 @@ fn split_line(text: Str, line: Int, edit tokens: List<Token>, has_comments: Bool
       if tokens.is_empty() or is_space(scanner.peek() else ' ') { return }
       fail Mistake { line, message: "put a space after # for a comment, or quote the level" }
     } else if scanner.eat("\"") {
-      tokens.push(Token { kind: :quoted, text: rest_of_quoted(edit scanner, line), line })
+      tokens.push(Token {
+        kind: :quoted,
+        text: rest_of_quoted(edit scanner, line),
+        line,
+        is_joined,
+      })
     } else if symbols.has(first) {
       _ = scanner.next()
-      tokens.push(Token { kind: :symbol, text: "{Char(first)}", line })
+      tokens.push(Token { kind: :symbol, text: "{Char(first)}", line, is_joined })
     } else {
       word = scanner.eat_chars_while(c => not is_space(c) and c is not ':' | ',' | '=' | '*' | '"')
-      tokens.push(Token { kind: :word, text: word, line })
+      tokens.push(Token { kind: :word, text: word, line, is_joined })
     }
   }
 }
@@ -129,6 +137,30 @@ pub fn Statement.level(edit self) -> Text {
   if not (@tokens.get(@used) is some(token) and token.text.is_empty()) { return @name("a level") }
   @used += 1
   ""
+}
+
+// Refuses the rest of a list of levels if it has a comma like the one in 1,000. That may be one
+// number or two, and a wrong guess would spoil the lists without a word.
+pub fn Statement.check_commas(self) {
+  for at in @used..@tokens.size {
+    [left, comma, right, ..] = @tokens[at..] else return
+    if comma.splits_number(left, right) {
+      fail Mistake {
+        line: comma.line,
+        message: "the comma in '{left.text},{right.text}' may be part of a number, so drop the "
+          + "comma, quote the level or put a space after the comma",
+      }
+    }
+  }
+}
+
+// True for a comma with a digit right before it, and three but no fourth right after it.
+fn Token.splits_number(self, left: Token, right: Token) -> Bool {
+  if not (@is_mark(",") and @is_joined and right.is_joined) { return false }
+  if left.kind is :quoted or right.kind is :quoted { return false }
+  left.text.bytes.last() is some(last)
+    and digits.has(last)
+    and right.text.bytes.skip(0, digits) == 3
 }
 
 // A level for a message, where an empty one would go unseen.

@@ -2,7 +2,7 @@
 # Runs the built program, $PROGRAM, on designs that are just within the limits, and far over them.
 set -eu
 
-numbers() { seq -s, 1 "$1"; }
+numbers() { seq -s ', ' 1 "$1"; }
 factors() { for number in $(seq "$2"); do echo "$1 f$number: $3"; done; }
 
 # Both commands refuse the design on standard input, name this limit, and write nothing.
