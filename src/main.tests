@@ -640,6 +640,22 @@ test "a mistake in a table is refused with the row that a spreadsheet shows" wit
   )
 }
 
+test "a repeated row of headings is refused" with scenarios {
+  with_table(
+    "within word from words.csv\n",
+    "\u{feff}word,answer\r\ncat,yes\r\n,\r\n\u{feff}word, answer\r\nlamp,no\r\n",
+    () => expect_refused("words.csv, row 4: it repeats the headings"),
+  )
+}
+
+test "a row with only some of the headings is an item, and so is a lone column's" with scenarios {
+  design = "within word from words.csv\nwithin cue from cues.csv\n"
+  with_table(design, "word,\ncat,\nword,\nlamp,\n", () => {
+    write_file("s/cues.csv", "cue,side\ncue,left\narrow,side\n")
+    expect run_command("check s/d").stdout.ends_with("Trials for each participant: 6\n")
+  })
+}
+
 test "a table that can't be read" with scenarios {
   with_table("within word from words.csv", concat(["word\ncaf", [0xe9]]), () => {
     expect_refused(`words.csv: can't read "s/words.csv": it isn't UTF-8 text`)
