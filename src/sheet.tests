@@ -70,3 +70,50 @@ test "every cell is read exactly, with the number of its row" (
   expect Sheet("t.csv", text)
     == Sheet { name: "t.csv", heading_row: 1, headings: ["a", "b"], rows: wanted }
 }
+
+// How a program may write each of a row's cells.
+table Dress     | before: Str | after: Str {
+  bare          | ""          | ""
+  padded        | " "         | "\u{a0}"
+  quoted        | `"`         | `"`
+  padded_quotes | ` " `       | ` " `
+}
+
+// A row of a table that's headed a,b. Each of its cells is that column's heading, or else x.
+data Joined { has_mark: Bool, dress: Dress, has_a: Bool, has_b: Bool, is_after_blank: Bool }
+
+fn Joined.written(self, has_empty_column: Bool, has_two_columns: Bool) -> Text {
+  var cells: List<Text> = [if @has_a { "a" } else { "x" }]
+  if has_two_columns {
+    cells.push(if @has_b { "b" } else { "x" })
+  }
+
+  if has_empty_column { cells.insert(0, "") }
+  (if @is_after_blank { "\n" } else { "" })
+    + (if @has_mark { "\u{feff}" } else { "" })
+    + cells.map(cell => "{@dress.before}{cell}{@dress.after}").join(",")
+    + "\r\n"
+}
+
+test "a table is refused at the first row that repeats two headings, and for no other" (
+  first: Joined,
+  rows: List<Joined>,
+  has_empty_column: Bool,
+  has_two_columns: Bool,
+) {
+  headings = Joined { ..first, has_a: true, has_b: true, is_after_blank: false }
+  var text = headings.written(has_empty_column, has_two_columns), repeats = List<Int>()
+  for row in rows {
+    // A byte-order mark comes only where a file began.
+    is_repeat = has_two_columns and row.has_a and row.has_b
+    marked = Joined { ..row, has_mark: row.has_mark and is_repeat }
+    text += marked.written(has_empty_column, has_two_columns)
+    if is_repeat { repeats.push(text.count("\n")) }
+  }
+
+  if repeats.first() is some(number) {
+    expect refusal(text) == "t.csv, row {number}: it repeats the headings"
+  } else if not rows.is_empty() {
+    expect Sheet("t.csv", text).rows.size == rows.size
+  }
+}
