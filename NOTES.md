@@ -30,6 +30,8 @@ None.
 17. No list is written from a design whose typed levels have a comma with a digit right before it,
     and three digits but no fourth right after it. This is an exception to 5, 9, 13 and 16, but a
     space after each such comma gives the lists that the design had before.
+18. No list is written from a table with a later row that repeats its headings, unless only one of
+    its columns isn't wholly empty.
 
 ## Other rules
 - An order rule starts afresh in each block, unless it ends in `across blocks`. Nothing carries from

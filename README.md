@@ -128,6 +128,11 @@ and columns are skipped, and the spaces at either end of a cell or heading are d
 kept exactly, so `007` and `a*2` are just text, and an empty cell is the level `""`. An item itself
 can't be empty. A table of 20,000 rows and ten columns takes under a second to read.
 
+**A row that repeats the headings is refused,** as when two tables are joined. That's a later row whose
+every cell equals its column's heading, apart from the spaces at their ends and a byte-order mark at
+the row's start. If only one column isn't wholly empty, such a row is still an item, since `word` is
+a word. So check a joined table of one column yourself.
+
 A mistake in a table writes nothing and has exit code 2. If one row is at fault, the message gives
 the number that a spreadsheet shows:
 

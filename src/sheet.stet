@@ -16,7 +16,13 @@ pub data Row { number: Int, cells: List<Text> }
 pub data Sheet { name: Text, heading_row: Int, headings: List<Text>, rows: List<Row> }
 
 pub fn Sheet.new(name: Str, text: Str) -> Sheet {
+  // A file that's joined on keeps its byte-order mark, which would spoil the cell that follows it.
+  if text.contains("\n\u{feff}") {
+    check_headings_come_once(name, filled_rows(name, text.replace("\n\u{feff}", "\n")))
+  }
+
   all = filled_rows(name, text)
+  check_headings_come_once(name, all)
   if all.size < 2 { fail BadTable { name, message: "it has no items" } }
 
   width = all[0].cells.size
@@ -46,6 +52,16 @@ pub fn Sheet.new(name: Str, text: Str) -> Sheet {
   }
 
   sheet
+}
+
+fn check_headings_come_once(name: Str, rows: [Row]) {
+  headings = rows.first() else return
+
+  // A lone column's heading may well be one of its items, since "word" is a word.
+  if headings.cells.count(cell => not cell.is_empty()) == 1 { return }
+  if rows[1..].first_where(row => row.cells == headings.cells) is some(row) {
+    fail BadTable { name, row: row.number, message: "it repeats the headings" }
+  }
 }
 
 fn filled_rows(name: Str, text: Str) -> List<Row> {
