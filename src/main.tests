@@ -234,6 +234,26 @@ test "the sizes that check and balance.txt give are those of a full rotation's l
   })
 }
 
+// Work that's done again for each of a group's places takes this past a test's limit on time.
+test "any study is quick to check and build with the largest weight that a group can have" (
+  drawn: Study,
+) with scenarios {
+  study = accepted(affordable(drawn, 2000))
+  weight = 1_000_000 / full_rotation(study).size
+  design = study.design() + List.filled_by(6, number => "within more{number}: a, b\n").join("")
+  with_design(design + "between extra: a", () => {
+    write_file("heavy", design + "between extra: a*{weight}")
+    report = run_command("check heavy").stdout
+    expect report.lines()[1..] == run_command("check d").stdout.lines()[1..]
+
+    for name in ["d", "heavy"] {
+      expect run_command("build {name} --seed 1 --out {name}.out --participants 1").exit_code == 0
+    }
+
+    expect saved_list("heavy.out", 1) == saved_list("d.out", 1)
+  })
+}
+
 test "any study is allowed up to the limit on trials, and refused past it" (drawn: Study)
     with scenarios {
   study = accepted(affordable(drawn, 2000))
