@@ -32,6 +32,8 @@ None.
     space after each such comma gives the lists that the design had before.
 18. No list is written from a table with a later row that repeats its headings, unless only one of
     its columns isn't wholly empty.
+19. Weights on between factors don't noticeably slow `check`, or a build of the same number of
+    participants.
 
 ## Other rules
 - An order rule starts afresh in each block, unless it ends in `across blocks`. Nothing carries from

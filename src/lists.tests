@@ -45,5 +45,6 @@ pub fn accepted(study: Study) -> Study {
 
 fn rows_needed(study: Study) -> Int {
   plan = Plan(parse(accepted(study).design()))
-  plan.rotation_size / plan.groups.size * plan.groups.sum(group => plan.workload(group, 0).1)
+  plan.rotation_size / plan.places.size
+    * plan.places.sum(group => plan.workload(plan.groups[group], 0).1)
 }

@@ -89,7 +89,7 @@ fn roster(plan: Plan, participants: Count) -> Text {
   out.write_row(["participant", "group", "item_list", "block_order"])
   for participant in 1..=participants {
     seat = plan.seat(participant)
-    group = plan.design.level_names(plan.groups[seat.group].levels).join("/")
+    group = plan.design.level_names(plan.group_at(seat.place).levels).join("/")
     out.write_row(["{participant}", group, "{seat.item_list + 1}", "{seat.block_order + 1}"])
   }
 

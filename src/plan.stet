@@ -14,21 +14,23 @@ import ./tokens { Count, Mistake }
 // A combination of the between factors, and the items that go with it.
 pub data Group { levels: Combination, pools: List<Pool> }
 
-// A participant's place in the rotation.
-pub data Seat { group: Size, item_list: Size, block_order: Size }
+// What a rotation gives to one participant. `place` is a position in `Plan.places`.
+pub data Seat { place: Size, item_list: Size, block_order: Size }
 
 // `levels` is what all the block's trials share, because the design is blocked by it.
 pub data Block { levels: Combination, trials: List<Combination> }
 
 pub type Plan {
   pub readonly design: Design,
-  pub readonly groups: List<Group>,  // Each is listed as often as its weight says.
+  pub readonly groups: List<Group>,  // Each is listed once, so its weight adds no work.
+  pub readonly places: List<Size>,   // Each group's position, as often as its weight says.
   pub readonly item_lists: Size,
   pub readonly block_orders: Size,
   pub readonly rotation_size: Size,  // Everything is balanced after this many participants.
 }
-  claim @groups.size >= 1 and @item_lists >= 1 and @block_orders >= 1
-  claim @rotation_size == @groups.size * @item_lists * @block_orders
+  claim every group in @places { group < @groups.size }
+  claim @places.size >= 1 and @item_lists >= 1 and @block_orders >= 1
+  claim @rotation_size == @places.size * @item_lists * @block_orders
   claim @rotation_size <= 1_000_000
   claim every group in @groups {
     every pool in group.pools { @item_lists % pool.conditions.size == 0 }
@@ -41,14 +43,15 @@ pub type Plan {
 
 pub fn Plan.new(take design: Design) -> Plan {
   claim if succeeds {
-    identical(result.design, old design) and has_every_group(result.design, result.groups)
+    identical(result.design, old design)
+      and has_every_group(result.design, result.groups, result.places)
   }
 
   limits.check(design)
   for conditional in design.conditionals { conditional.check(design) }
 
-  groups = make_groups(design)
-  if groups.is_empty() { panic("every factor has a level") }
+  (groups, places) = make_groups(design)
+  if places.is_empty() { panic("every factor has a level") }
 
   item_lists = common_multiple(groups.flat_map(group => group.pools.map(pool => pool.period())))
 
@@ -56,20 +59,32 @@ pub fn Plan.new(take design: Design) -> Plan {
   periods = groups.map(group => orders_needed(design, group, item_lists))
   block_orders = common_multiple(periods)
 
-  rotation_size = product(groups.size, product(item_lists, block_orders))
-  Plan { design, groups, item_lists, block_orders, rotation_size }
+  rotation_size = product(places.size, product(item_lists, block_orders))
+  Plan { design, groups, places, item_lists, block_orders, rotation_size }
 }
 
-fn make_groups(design: Design) -> List<Group> {
+// Returns the groups and their places.
+fn make_groups(design: Design) -> (List<Group>, List<Size>) {
   claim if succeeds {
-    every group in result { group.follows(design) }
+    every group in result.0 { group.follows(design) }
   }
 
-  claim if succeeds { has_every_group(design, result) }
+  claim if succeeds { has_every_group(design, result.0, result.1) }
 
   between = design.factors_where(id => design.factors[id].role is :between)
-  spell_out(cross(design, Cell { combination: design.blank() }, between))
-    .map(levels => Group(design, levels))
+  cells = cross(design, Cell { combination: design.blank() }, between)
+  groups = cells.map(cell => Group(design, cell.combination))
+  var places = List<Size>()
+  for at, cell in cells {
+    invariant every group in places { group < groups.size }
+    invariant every trial: Combination {
+      demand_in(design, groups, places, trial) == owed(design, cells[..at], trial)
+    }
+
+    places.grow_by(cell.count, at)
+  }
+
+  (groups, places)
 }
 
 fn Group.new(design: Design, levels: Combination) -> Group {
@@ -108,15 +123,17 @@ fn uneven_blocks(design: Design, blocks: Size, others: Size) -> Mistake {
   }
 }
 
-// Participants are numbered from 1. They go to the groups in turn.
+// Participants are numbered from 1. They take the groups' places in turn.
 pub fn Plan.seat(self, participant: Count) -> Seat {
-  claim (result.group, result.item_list, result.block_order) == @seat_at(participant - 1)
+  claim (result.place, result.item_list, result.block_order) == @seat_at(participant - 1)
 
-  proof rotations_repeat(participant - 1, @groups.size, @item_lists, @block_orders)
-  turn = (participant - 1) % @rotation_size / @groups.size
+  proof rotations_repeat(participant - 1, @places.size, @item_lists, @block_orders)
+  turn = (participant - 1) % @rotation_size / @places.size
   (item_list, block_order) = list_and_order(turn, @item_lists, @block_orders)
-  Seat { group: (participant - 1) % @groups.size, item_list, block_order }
+  Seat { place: (participant - 1) % @places.size, item_list, block_order }
 }
+
+pub fn Plan.group_at(self, place: Int) -> read Group { @groups[@places[place]] }
 
 // The item list and the block order move on together, so that neither is tied to how early a
 // participant was recruited.
@@ -137,16 +154,16 @@ pub proof fn no_pair_comes_twice(a: Size, b: Size, lists: Size, orders: Size) {
 pub fn Plan.blocks(self, seat: Seat) -> List<Block> {
   claim every trial: Combination {
     times_in(result, trial)
-      == @design.rounds * @groups[seat.group].due(@design, seat.item_list, trial)
+      == @design.rounds * @group_at(seat.place).due(@design, seat.item_list, trial)
   }
 
   claim every block in result {
     every trial in block.trials { belongs(@design, trial, block.levels) }
   }
 
-  claim @groups[seat.group].has_order(@design, seat.item_list, seat.block_order, result)
+  claim @group_at(seat.place).has_order(@design, seat.item_list, seat.block_order, result)
 
-  written = cells_by_block(@design, @groups[seat.group], seat.item_list)
+  written = cells_by_block(@design, @group_at(seat.place), seat.item_list)
   blocks = List.filled_by(@design.rounds * written.size, number => {
     position = number % written.size
     (levels, cells) =

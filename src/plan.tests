@@ -28,7 +28,7 @@ test "a nested level appears only under its parent" {
     within word in language = fr: chat
     within color: red, blue
     """))
-  expect plan.spell(plan.groups.map(group => group.levels)) == "en fr fr"
+  expect plan.spell(plan.places.map(group => plan.groups[group].levels)) == "en fr fr"
   expect plan.spell(plan.trials_of(1)) == "en-cat-red en-cat-blue en-dog-red en-dog-blue"
   expect plan.spell(plan.trials_of(2)) == "fr-chat-red fr-chat-blue"
 }

@@ -18,12 +18,20 @@ spec fn has_just_between(design: Design, levels: Combination) -> Bool {
     and every id, level in levels { (level is none) == (design.factors[id].role is :within) }
 }
 
-// Each group is listed as often as the weights of its levels say.
-pub spec fn has_every_group(design: Design, groups: [Group]) -> Bool {
+// Each group has as many places as the weights of its levels say.
+pub spec fn has_every_group(design: Design, groups: [Group], places: [Size]) -> Bool {
   every trial: Combination {
-    groups.sum(group => demand(design, group.levels, trial))
-      == demand(design, nothing_chosen(design), trial)
+    demand_in(design, groups, places, trial) == demand(design, nothing_chosen(design), trial)
   }
+}
+
+// How often the groups in these places want a trial, all together.
+spec fn demand_in(design: Design, groups: [Group], places: [Size], trial: Combination) -> Int {
+  places.sum(at => if groups.get(at) is some(group) {
+    demand(design, group.levels, trial)
+  } else {
+    0
+  })
 }
 
 // All of its item lists have the same number of blocks, and the orders make whole laps of those.
@@ -51,19 +59,19 @@ fn known_blocks(design: Design, group: Group, item_list: Size) -> List<(Combinat
   cells_by_block(design, group, item_list)
 }
 
-// The group, item list and block order of the participant who has this many before them.
+// The place, item list and block order of the participant who has this many before them.
 pub spec fn Plan.seat_at(self, index: Int) -> (Int, Int, Int) {
-  turn = index / @groups.size
+  turn = index / @places.size
   (
-    index % @groups.size,
+    index % @places.size,
     turn % @item_lists,
     (turn / @item_lists + turn % @item_lists) % @block_orders,
   )
 }
 
-// Adds up something of each participant of this group, among the first so many.
-pub spec fn Plan.sum_in_group(self, group: Int, participants: Int, term: fn(Int) -> Int) -> Int {
-  range_list(0, participants).sum(index => if @seat_at(index).0 == group { term(index) } else { 0 })
+// Adds up something of each participant who has this place, among the first so many.
+pub spec fn Plan.sum_in_place(self, place: Int, participants: Int, term: fn(Int) -> Int) -> Int {
+  range_list(0, participants).sum(index => if @seat_at(index).0 == place { term(index) } else { 0 })
 }
 
 pub spec fn times_in(blocks: [Block], trial: Combination) -> Int {

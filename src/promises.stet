@@ -1,19 +1,21 @@
 // What's proved of the participants' finished lists, for rules 1, 2 and 4 of NOTES.md. None of it
-// runs. `session.make` claims `is_list_for`, and the lemmas here draw the conclusions.
+// runs. `session.make` claims `is_list_for`, and the lemmas here draw the conclusions. What they
+// say of a group holds for each of its places, and so for all of them together.
 part proofs/promises
 
 import ./block_order { each_position_has_every_block }
 import ./demand { demand }
 import ./design { Combination, Design }
 import ./items { Pool, laps_make_the_full_crossing }
-import ./plan { Block, Group, Plan, a_group_has_every_seat, belongs, times_in }
+import ./plan { Block, Group, Plan, a_place_has_every_seat, belongs, times_in }
 
 // These are the blocks of the participant who has `index` others before them. They have each trial
 // just as often as it's due, in a block of its own levels, and they're in that participant's order.
 pub spec fn is_list_for(plan: Plan, index: Int, blocks: [Block]) -> Bool {
   opaque
   (place, item_list, order) = plan.seat_at(index)
-  group = plan.groups.get(place) else return false
+  at = plan.places.get(place) else return false
+  group = plan.groups.get(at) else return false
   group.has_order(plan.design, item_list, order, blocks)
     and every trial: Combination {
       times_in(blocks, trial) == plan.design.rounds * group.due(plan.design, item_list, trial)
@@ -35,19 +37,18 @@ pub proof fn items_meet_their_conditions_equally(
   plan: Plan,
   rotations: Int,
   lists: [List<Block>],
-  group: Int,
+  place: Int,
   trial: Combination,
 ) {
-  require are_whole_rotations(plan, rotations, lists), 0 <= group < plan.groups.size
+  require are_whole_rotations(plan, rotations, lists), 0 <= place < plan.places.size
   require plan.design.rotation is not none
-  claim plan.sum_in_group(group, lists.size, index => times_in(lists.get(index) else [], trial))
+  claim plan.sum_in_place(place, lists.size, index => times_in(lists.get(index) else [], trial))
     == rotations * plan.block_orders * plan.design.rounds * plan.design.repeats
-      * plan.groups[group].pools.sum(
-        pool => plan.item_lists / pool.conditions.size * pool.crossed(plan.design, trial)
-      )
+      * plan.group_at(place).pools
+        .sum(pool => plan.item_lists / pool.conditions.size * pool.crossed(plan.design, trial))
 
-  sum_of_lists(plan, rotations, lists, group, plan.groups[group].pools, trial)
-  sum_of_pools(plan.design, plan.groups[group].pools, plan.item_lists, trial)
+  sum_of_lists(plan, rotations, lists, place, plan.group_at(place).pools, trial)
+  sum_of_pools(plan.design, plan.group_at(place).pools, plan.item_lists, trial)
 }
 
 // The same from the experimenter's side. Let `period` be the number of conditions that a trial's
@@ -57,38 +58,38 @@ pub proof fn rotating_favors_no_trial(
   plan: Plan,
   rotations: Int,
   lists: [List<Block>],
-  group: Int,
+  place: Int,
   trial: Combination,
   period: Int,
 ) {
-  require are_whole_rotations(plan, rotations, lists), 0 <= group < plan.groups.size
+  require are_whole_rotations(plan, rotations, lists), 0 <= place < plan.places.size
   require plan.design.rotation is not none
-  require every pool in plan.groups[group].pools {
+  require every pool in plan.group_at(place).pools {
     pool.crossed(plan.design, trial) == 0 or pool.conditions.size == period
   }
 
   spec members = rotations * plan.item_lists * plan.block_orders
-  spec unrotated =
-    plan.design.rounds * plan.design.repeats * demand(plan.design, plan.groups[group].levels, trial)
+  spec unrotated = plan.design.rounds * plan.design.repeats
+    * demand(plan.design, plan.group_at(place).levels, trial)
   claim period
-      * plan.sum_in_group(group, lists.size, index => times_in(lists.get(index) else [], trial))
+      * plan.sum_in_place(place, lists.size, index => times_in(lists.get(index) else [], trial))
     == members * unrotated
 
-  items_meet_their_conditions_equally(plan, rotations, lists, group, trial)
-  pools_of_a_group(plan, group, trial)
-  pools_of_one_period(plan.design, plan.groups[group].pools, plan.item_lists, trial, period)
+  items_meet_their_conditions_equally(plan, rotations, lists, place, trial)
+  pools_of_a_group(plan, place, trial)
+  pools_of_one_period(plan.design, plan.group_at(place).pools, plan.item_lists, trial, period)
 }
 
-// How many of a group's participants have the block with these levels at this position.
+// How many of a place's participants have the block with these levels at this position.
 pub spec fn times_at(
   plan: Plan,
   lists: [List<Block>],
-  group: Int,
+  place: Int,
   levels: Combination,
   position: Int,
 ) -> Int {
-  plan.sum_in_group(
-    group,
+  plan.sum_in_place(
+    place,
     lists.size,
     index => Int(has_at(lists.get(index) else [], position, levels)),
   )
@@ -111,10 +112,10 @@ pub proof fn blocks_come_in_each_position_equally(
   require are_whole_rotations(plan, rotations, lists), plan.design.block_order is not :fixed
   require 0 <= member < lists.size, 0 <= position < lists[member].size
 
-  spec group = plan.seat_at(member).0
-  claim times_at(plan, lists, group, levels, position) == times_at(plan, lists, group, levels, 0)
+  spec place = plan.seat_at(member).0
+  claim times_at(plan, lists, place, levels, position) == times_at(plan, lists, place, levels, 0)
 
-  size = plan.groups[group].written_blocks(plan.design, 0).size
-  times_at_any_position(plan, rotations, lists, group, plan.groups[group], size, levels, position)
-  times_at_any_position(plan, rotations, lists, group, plan.groups[group], size, levels, 0)
+  size = plan.group_at(place).written_blocks(plan.design, 0).size
+  times_at_any_position(plan, rotations, lists, place, plan.group_at(place), size, levels, position)
+  times_at_any_position(plan, rotations, lists, place, plan.group_at(place), size, levels, 0)
 }

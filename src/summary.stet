@@ -15,10 +15,9 @@ pub fn Spread.wording(self) -> Text {
 
 // A group of weight 2 has two places.
 fn groups_wording(plan: Plan) -> Text {
-  places = plan.groups.size
-  distinct = Set.of(plan.groups.map(group => copy group.levels)).size
-  groups = distinct.with_noun("group", "groups")
-  if places == distinct { groups } else { "{places.with_commas()} places in {groups}" }
+  places = plan.places.size
+  groups = plan.groups.size.with_noun("group", "groups")
+  if places == plan.groups.size { groups } else { "{places.with_commas()} places in {groups}" }
 }
 
 pub fn rotation_line(plan: Plan) -> Text {

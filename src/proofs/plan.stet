@@ -2,15 +2,15 @@
 part of plan
 
 // Starting again after each rotation gives the same seats as counting on.
-proof fn rotations_repeat(index: Int, groups: Int, lists: Int, orders: Int) {
-  require index >= 0, groups >= 1, lists >= 1, orders >= 1
+proof fn rotations_repeat(index: Int, places: Int, lists: Int, orders: Int) {
+  require index >= 0, places >= 1, lists >= 1, orders >= 1
 
-  spec turn = index % (groups * lists * orders) / groups
-  claim turn % lists == index / groups % lists
-  claim (turn / lists + turn % lists) % orders == (index / groups / lists + turn % lists) % orders
+  spec turn = index % (places * lists * orders) / places
+  claim turn % lists == index / places % lists
+  claim (turn / lists + turn % lists) % orders == (index / places / lists + turn % lists) % orders
 
-  whole = index / (groups * lists * orders)
-  skip_laps(index % (groups * lists * orders), groups, whole * lists * orders)
+  whole = index / (places * lists * orders)
+  skip_laps(index % (places * lists * orders), places, whole * lists * orders)
   skip_laps(turn, lists, whole * orders)
 }
 
@@ -29,32 +29,32 @@ spec fn order_at(turn: Int, lists: Int, orders: Int) -> Int {
   if lists <= 0 { 0 } else { wrapped(turn / lists + turn % lists, orders) }
 }
 
-proof fn sum_of_one_group(
-  groups: Int,
-  group: Int,
+proof fn sum_of_one_place(
+  places: Int,
+  place: Int,
   turns: Int,
   term: fn(Int) -> Int,
   in_turn: fn(Int) -> Int,
 ) {
-  require 0 <= group < groups, turns >= 0
-  require every index in 0..turns * groups {
-    if index % groups == group { term(index) == in_turn(index / groups) }
+  require 0 <= place < places, turns >= 0
+  require every index in 0..turns * places {
+    if index % places == place { term(index) == in_turn(index / places) }
   }
 
-  claim range_list(0, turns * groups)
-      .sum(index => if index % groups == group { term(index) } else { 0 })
+  claim range_list(0, turns * places)
+      .sum(index => if index % places == place { term(index) } else { 0 })
     == range_list(0, turns).sum(in_turn)
 
   prove every turn in 0..turns {
     in_turn(turn)
-      == range_list(0, groups).sum(at => if wrapped(turn * groups + at, groups) == group {
-        term(turn * groups + at)
+      == range_list(0, places).sum(at => if wrapped(turn * places + at, places) == place {
+        term(turn * places + at)
       } else {
         0
       })
   } by {
-    sums.sum_of_one(groups, group, at => if wrapped(turn * groups + at, groups) == group {
-      term(turn * groups + at)
+    sums.sum_of_one(places, place, at => if wrapped(turn * places + at, places) == place {
+      term(turn * places + at)
     } else {
       0
     })
@@ -62,8 +62,8 @@ proof fn sum_of_one_group(
 
   sums.sum_in_rows(
     turns,
-    groups,
-    index => if wrapped(index, groups) == group { term(index) } else { 0 },
+    places,
+    index => if wrapped(index, places) == place { term(index) } else { 0 },
     in_turn,
   )
 }
@@ -118,31 +118,31 @@ proof fn sum_of_turns(lists: Int, orders: Int, rotations: Int, share: fn(Int, In
   )
 }
 
-// In each rotation, a group has each item list in each block order just once.
-pub proof fn a_group_has_every_seat(
+// In each rotation, a place has each item list in each block order just once.
+pub proof fn a_place_has_every_seat(
   plan: Plan,
-  group: Int,
+  place: Int,
   rotations: Int,
   term: fn(Int) -> Int,
   share: fn(Int, Int) -> Int,
 ) {
-  require 0 <= group < plan.groups.size, rotations >= 0
+  require 0 <= place < plan.places.size, rotations >= 0
   require every index in 0..rotations * plan.rotation_size {
-    if plan.seat_at(index).0 == group {
+    if plan.seat_at(index).0 == place {
       term(index) == share(plan.seat_at(index).1, plan.seat_at(index).2)
     }
   }
 
-  claim plan.sum_in_group(group, rotations * plan.rotation_size, term)
+  claim plan.sum_in_place(place, rotations * plan.rotation_size, term)
     == rotations * range_list(0, plan.item_lists)
       .sum(item_list => range_list(0, plan.block_orders).sum(order => share(item_list, order)))
 
-  (groups, lists, orders) = (plan.groups.size, plan.item_lists, plan.block_orders)
+  (places, lists, orders) = (plan.places.size, plan.item_lists, plan.block_orders)
   turns = rotations * orders * lists
-  prove turns * groups == rotations * plan.rotation_size
-  sum_of_one_group(
-    groups,
-    group,
+  prove turns * places == rotations * plan.rotation_size
+  sum_of_one_place(
+    places,
+    place,
     turns,
     term,
     turn => share(wrapped(turn, lists), order_at(turn, lists, orders)),

@@ -1,32 +1,32 @@
 // The sums behind the promises.
 part of promises
 
-proof fn pools_of_a_group(plan: Plan, group: Int, trial: Combination) {
-  require 0 <= group < plan.groups.size, plan.design.rotation is not none
+proof fn pools_of_a_group(plan: Plan, place: Int, trial: Combination) {
+  require 0 <= place < plan.places.size, plan.design.rotation is not none
 
-  spec pools = plan.groups[group].pools
+  spec pools = plan.group_at(place).pools
   claim every pool in pools {
     pool.follows(plan.design) and plan.item_lists % pool.conditions.size == 0
   }
 
   claim pools.sum(pool => pool.crossed(plan.design, trial))
-    == demand(plan.design, plan.groups[group].levels, trial)
+    == demand(plan.design, plan.group_at(place).levels, trial)
 
   // The sum is part of what a plan claims of each of its groups.
-  prove plan.groups[group].follows(plan.design)
+  prove plan.group_at(place).follows(plan.design)
 }
 
 proof fn sum_of_lists(
   plan: Plan,
   rotations: Int,
   lists: [List<Block>],
-  group: Int,
+  place: Int,
   pools: [Pool],
   trial: Combination,
 ) {
   require are_whole_rotations(plan, rotations, lists), plan.design.rotation is not none
-  require 0 <= group < plan.groups.size, identical(pools, plan.groups[group].pools)
-  claim plan.sum_in_group(group, lists.size, index => times_in(lists.get(index) else [], trial))
+  require 0 <= place < plan.places.size, identical(pools, plan.group_at(place).pools)
+  claim plan.sum_in_place(place, lists.size, index => times_in(lists.get(index) else [], trial))
     == rotations * plan.block_orders * plan.design.rounds * plan.design.repeats
       * range_list(0, plan.item_lists)
         .sum(item_list => pools.sum(pool => pool.due(plan.design, item_list, trial)))
@@ -34,15 +34,15 @@ proof fn sum_of_lists(
   design = plan.design
   times = design.rounds * design.repeats
   prove every index, blocks in lists {
-    if plan.seat_at(index).0 == group {
+    if plan.seat_at(index).0 == place {
       times_in(blocks, trial)
         == times * pools.sum(pool => pool.due(design, plan.seat_at(index).1, trial))
     }
   }
 
-  a_group_has_every_seat(
+  a_place_has_every_seat(
     plan,
-    group,
+    place,
     rotations,
     index => times_in(lists.get(index) else [], trial),
     (item_list, _) => times * pools.sum(pool => pool.due(design, item_list, trial)),
@@ -137,9 +137,9 @@ proof fn times_at_any_position(
   position: Int,
 ) {
   require are_whole_rotations(plan, rotations, lists), plan.design.block_order is not :fixed
-  require 0 <= place < plan.groups.size
+  require 0 <= place < plan.places.size
 
-  require identical(group, plan.groups[place]), size == group.written_blocks(plan.design, 0).size
+  require identical(group, plan.group_at(place)), size == group.written_blocks(plan.design, 0).size
 
   require 0 <= position < plan.design.rounds * size
 
@@ -148,7 +148,7 @@ proof fn times_at_any_position(
       .sum(item_list => times_in_all_orders(plan, group, item_list, levels))
 
   (design, in_round) = (plan.design, position % size)
-  a_group_has_every_seat(
+  a_place_has_every_seat(
     plan,
     place,
     rotations,
