@@ -799,6 +799,31 @@ test "each trial gets its item's prime for its own condition" with scenarios {
   })
 }
 
+test "wrapped when headings make one column" with scenarios {
+  design = """
+    within relation: related, unrelated, neutral, identical, none
+    within word from words.csv
+    blocks by relation
+    block order fixed
+    """
+  rows = "word,\"prime word\nwhen relation = related\",\"prime\r\nword when relation = unrelated\","
+    + "\"prime word when\nrelation = neutral\",prime word\u{a0}when relation = identical,"
+    + "prime word when relation = none\nnurse,doctor,bread,xxxx,nurse,\n"
+  with_table(design, rows, () => {
+    expect run_command("build s/d --seed 1 --out o")
+      == CommandResult { stdout: "Wrote 1 trial list.\n" }
+    expect saved("o/participant-001.csv") == """
+      participant,block,trial,relation,word,prime word
+      1,1,1,related,nurse,doctor
+      1,2,2,unrelated,nurse,bread
+      1,3,3,neutral,nurse,xxxx
+      1,4,4,identical,nurse,nurse
+      1,5,5,none,nurse,
+
+      """
+  })
+}
+
 const versions = """
   between version: old, new
   within relation: related, unrelated
