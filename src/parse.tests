@@ -299,6 +299,58 @@ test "a when heading may name any factors, quoted as in a rule" {
   expect_read_as("p\nwhen\nwhen = and\r\nand c = x", "p", [(3, 0), (2, 0)])
 }
 
+// What a space may become when a cell is wrapped.
+table Wrap  | written: Str {
+  space     | " "
+  lf        | "\n"
+  cr_lf     | "\r\n"
+  cr        | "\r"
+  separator | "\u{2028}"
+}
+
+fn wrapped(heading: Str, wraps: [Wrap]) -> Text {
+  words = heading.split(' ').list()
+  var text = "{words[0]}"
+  for at, word in words[1..] { text += "{wraps[at].written}{word}" }
+  text
+}
+
+test "wherever a when heading is wrapped, it means the same" (wraps: [Wrap; 13]) {
+  (written, name) = each(
+    ("p", "p"),
+    ("prime word", "prime word"),
+    ("somewhen, # whenever", "somewhen, # whenever"),
+    (`"p when q"`, "p when q"),
+  )
+  heading = wrapped(written + ` when c = "y z" and "my hand" = left`, wraps)
+  columns = parse(primed + `within "my hand": left`, _ => headed(heading)).conditionals
+  expect columns.map(column => column.name) == [name]
+  expect columns[0].sources[0].pattern == [(2, 1), (4, 0)]
+}
+
+test "any spaces may be beside when" {
+  spaces = [" ", "\u{a0}", "\u{202f}", "\t", " \r\n\u{a0}"]
+  expect_read_as("prime word{each(spaces)}when{each(spaces)}when = and", "prime word", [(3, 0)])
+}
+
+test "a when column's name keeps any space that isn't a line break" {
+  name = "prime{each("\u{a0}", "\t", "  ")}word"
+  expect_read_as("{name} when c = x", name, [(2, 0)])
+}
+
+test "a when heading can name a factor or a level that has a line break of its own" {
+  rows = "w,a b,\"a\nb\",\"p when \"\"a\nb\"\" = \"\"x\ny\"\"\"\ncat,,x y,1\ndog,,\"x\ny\",2"
+  expect parse("within w from t", _ => rows).conditionals[0].sources[0].pattern == [(2, 1)]
+}
+
+test "wrapping a when heading doesn't hide a repeated row of headings" (
+  first: [Wrap; 5],
+  again: [Wrap; 5],
+) {
+  tables = [first, again].map(wraps => headed(wrapped("prime word when c = x", wraps)))
+  expect refusal(primed, tables.join("\n")) == "t, row 3: it repeats the headings"
+}
+
 test "mistakes in a when heading" {
   (heading, message) = each(
     ("a=b", "expected 'when', but found '='"),
