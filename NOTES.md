@@ -74,8 +74,11 @@ None.
 - A table gives all the levels of its factors, so no other line can add to them. The levels of `list`
   that it uses have to be written above its own line.
 - A table that's a link to a file outside the design's folder can't be read.
-- The name before `when` in a heading may have spaces without being quoted. A line break in such a
-  heading is a space, and `#` starts no comment there.
+- The name before `when` in a heading may have spaces without being quoted, and `#` starts no comment
+  there. Any kind of space may be beside `when`. A tab or a no-break space inside the name is kept.
+- A line break in a `when` heading is a space, even inside quotes or in a repeated row of headings,
+  and CR LF is one break. But a quoted name that matches a factor or a level exactly, break and all,
+  means that one. Any other heading keeps its line breaks.
 - `when` columns of one name make one column even if they're in different tables. One that fits no
   trial is allowed.
 - A comment needs a space after its #, unless it has a line to itself between statements. So a level

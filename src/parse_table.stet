@@ -96,8 +96,6 @@ fn read_items(
   first_rows
 }
 
-fn is_when_heading(heading: Str) -> Bool { heading.has('=') }
-
 fn read_when_columns(edit design: Design, items: ItemTable) {
   sheet = items.sheet
   for column, heading in sheet.headings {
@@ -127,7 +125,7 @@ fn read_when_columns(edit design: Design, items: ItemTable) {
 // NAME when FACTOR = LEVEL and ...
 fn read_when_heading(design: Design, heading: Str) -> (Text, Pattern) {
   var statement = tokens.heading(with_name_quoted(heading))
-  name = statement.name("a name for the column")
+  name = unwrapped(statement.name("a name for the column"))
   statement.need("when")
   pattern = read_pattern(design, edit statement)
   statement.finish("'and' or the end of the heading")
@@ -136,8 +134,17 @@ fn read_when_heading(design: Design, heading: Str) -> (Text, Pattern) {
 
 // Like any other heading, the name before `when` needs no quotes for its spaces or symbols.
 fn with_name_quoted(heading: Str) -> Text {
-  (name, some(rest)) = heading.cut_text(" when ") else return heading
-  if name.has('"') or name.has('=') { heading } else { "\"{unicode.trim(name)}\" when {rest}" }
+  var scanner = scan.new(unicode.trim(heading))
+  loop {
+    word = scanner.eat_chars_while(c => not c.is_space())
+    if word.has('"') or word.has('=') or scanner.is_at_end() { return heading }
+
+    name = scanner.text_since(0)
+    _ = scanner.eat_chars_while(c => c.is_space())
+    if scanner.eat("when") and scanner.peek() is some(next) and next.is_space() {
+      return "\"{name}\" when{scanner.rest}"
+    }
+  }
 }
 
 pub fn no_tables(name: Str) -> Text { fail BadTable { name, message: "there's no such table" } }

@@ -59,9 +59,25 @@ fn check_headings_come_once(name: Str, rows: [Row]) {
 
   // A lone column's heading may well be one of its items, since "word" is a word.
   if headings.cells.count(cell => not cell.is_empty()) == 1 { return }
-  if rows[1..].first_where(row => row.cells == headings.cells) is some(row) {
+  if rows[1..].first_where(row => row.repeats(headings.cells)) is some(row) {
     fail BadTable { name, row: row.number, message: "it repeats the headings" }
   }
+}
+
+fn Row.repeats(self, headings: [Text]) -> Bool {
+  if @cells.size != headings.size { return false }
+  for at, heading in headings {
+    cell = @cells[at]
+    is_same = if is_when_heading(heading) {
+      unwrapped(cell) == unwrapped(heading)
+    } else {
+      cell == heading
+    }
+
+    if not is_same { return false }
+  }
+
+  true
 }
 
 fn filled_rows(name: Str, text: Str) -> List<Row> {
@@ -82,9 +98,16 @@ fn filled_rows(name: Str, text: Str) -> List<Row> {
 }
 
 // A space of any width, but not a tab or a line break.
-fn is_padding(c: Char) -> Bool {
-  c.is_space() and c is not '\t'..='\r' | '\u{85}' | '\u{2028}' | '\u{2029}'
+fn is_padding(c: Char) -> Bool { c.is_space() and c != '\t' and not is_line_break(c) }
+
+fn is_line_break(c: Char) -> Bool { c is '\n'..='\r' | '\u{85}' | '\u{2028}' | '\u{2029}' }
+
+// The text with a space in place of each line break. CR LF is one break.
+pub fn unwrapped(text: Str) -> Text {
+  unicode.split_where(text.replace("\r\n", "\n"), c => is_line_break(c)).join(" ")
 }
+
+pub fn is_when_heading(heading: Str) -> Bool { heading.has('=') }
 
 pub fn Sheet.column(self, heading: Str) -> Size {
   @headings.find_where(own => own == heading)
