@@ -660,6 +660,21 @@ test "a mistake in a table is refused with the row that a spreadsheet shows" wit
   )
 }
 
+test "no-break spaces beside a cell's quotes are dropped" with scenarios {
+  design = "within word from words.csv\nwithin key in gloss = \"a, b\": f, j\n"
+  rows = "word,gloss\ncat,\u{a0}\"a, b\"\ndog,\"a, b\"\u{a0}\ncow, \u{a0}\"a, b\"\u{a0} \n"
+  with_table(design, rows, () => {
+    expect run_command("check s/d") == CommandResult {
+      stdout: """
+        Full rotation: 1 participant (1 group x 1 item list x 1 block order)
+        Blocks for each participant: 1
+        Trials for each participant: 6
+
+        """,
+    }
+  })
+}
+
 test "a repeated row of headings is refused" with scenarios {
   with_table(
     "within word from words.csv\n",
