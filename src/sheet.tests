@@ -33,20 +33,23 @@ test "a heading can't be empty or repeated" {
 }
 
 test "a misplaced quote is refused with its row" {
-  last = each(`5" nail`, `"nail" file`, "\"nail\nscrew\n", "nail\rscrew")
+  last = each(`5" nail`, `"nail" file`, "\"nail\nscrew\n", "nail\rscrew", "\"nail\"\u{a0}\"file\"")
   expect refusal("a\n\"x\ny\"\n\n{last}").starts_with("t.csv, row 4: ")
 }
 
-table Content | written: Str         | text: Str {
-  empty       | ""                   | ""
-  spaces      | `"  "`               | ""
-  number      | "007"                | "007"
-  padded      | "\u{a0} a  b "       | "a  b"
-  formula     | "=#1*2"              | "=#1*2"
-  comma       | ` " a, b " `         | "a, b"
-  quotes      | `"""é"""`            | `"é"`
-  breaks      | "\"\na\r\n\r\nb\r\"" | "\na\r\n\r\nb\r"
-  tab         | "a\t"                | "a\t"
+table Content | written: Str               | text: Str {
+  empty       | ""                         | ""
+  spaces      | `"  "`                     | ""
+  number      | "007"                      | "007"
+  padded      | "\u{a0} a  b "             | "a  b"
+  formula     | "=#1*2"                    | "=#1*2"
+  comma       | ` " a, b " `               | "a, b"
+  quotes      | `"""é"""`                  | `"é"`
+  breaks      | "\"\na\r\n\r\nb\r\""       | "\na\r\n\r\nb\r"
+  tab         | "a\t"                      | "a\t"
+  outer_space | "\u{a0}\"a\"\u{a0}"        | "a"
+  inner_space | "\t\u{a0}a\u{a0}b\u{a0}\t" | "\t\u{a0}a\u{a0}b\u{a0}\t"
+  inner_quote | "\",\u{a0}\"\"\u{a0},\""   | ",\u{a0}\"\u{a0},"
 }
 
 test "every cell is read exactly, with the number of its row" (
@@ -69,6 +72,34 @@ test "every cell is read exactly, with the number of its row" (
 
   expect Sheet("t.csv", text)
     == Sheet { name: "t.csv", heading_row: 1, headings: ["a", "b"], rows: wanted }
+}
+
+table Pad  | written: Str        | plain: Str {
+  nothing  | ""                  | ""
+  no_break | "\u{a0}"            | " "
+  narrow   | "\u{202f}"          | " "
+  mixed    | " \u{2007}\u{3000}" | "   "
+  with_tab | "\u{a0}\t\u{a0}"    | " \t "
+}
+
+// The cells of a table, or why it's refused.
+fn reading(text: Str) -> Text {
+  sheet = Sheet("t.csv", text) catch bad { return bad.wording() }
+  "{sheet}"
+}
+
+// Each of the four cells has a pad before it and after it.
+fn padded_table(cells: [Str; 4], pads: [Str]) -> Text {
+  padded = List.filled_by(4, at => "{pads[2 * at]}{cells[at]}{pads[2 * at + 1]}")
+  "{padded[0]},{padded[1]}\r\n{padded[2]},{padded[3]}"
+}
+
+test "any space beside a quote is read as a plain one is" (pads: [Pad; 8], has_mark: Bool) {
+  cell = each(`"a, b"`, `""`, "\"a\nb\"", `"a""b"`, `5"`, `"a"b`, "\"a\"\u{a0}\"b\"", `"a`)
+  cells = [`"h"`, `"i"`, cell, `"z"`]
+  mark = if has_mark { "\u{feff}" } else { "" }
+  expect reading(mark + padded_table(cells, pads.map(pad => pad.written)))
+    == reading(mark + padded_table(cells, pads.map(pad => pad.plain)))
 }
 
 // How a program may write each of a row's cells.
