@@ -81,7 +81,10 @@ fn Row.repeats(self, headings: [Text]) -> Bool {
 }
 
 fn filled_rows(name: Str, text: Str) -> List<Row> {
-  strict = csv.repair(text, ',', csv.Leniency { trim_around_quotes: true })
+  strict = csv.repair(with_plain_spaces_around_quotes(text), ',', csv.Leniency {
+    trim_around_quotes: true,
+  })
+
   var reader = csv.reader(strict, ','), rows = List<Row>()
   loop {
     has_row = reader.next() catch e {
@@ -95,6 +98,25 @@ fn filled_rows(name: Str, text: Str) -> List<Row> {
       rows.push(Row { number: reader.row_number, cells })
     }
   }
+}
+
+// The csv library drops only plain spaces and tabs there. The others become plain and aren't
+// dropped here, since that would turn the mistake "a" "b" into the one cell "a""b".
+fn with_plain_spaces_around_quotes(text: Str) -> Text {
+  var plain = "", rest = text
+  while rest.cut('"') is (before, some(opened)) {
+    (outside, leading) = unicode.split_suffix_where(before, c => is_padding(c) or c == '\t')
+    plain.add(outside)
+    plain.add(if leading.is_empty() { `"` } else { ` "` })
+
+    (inside, some(closed)) = opened.cut('"') else return plain + opened
+    (trailing, after) = unicode.split_prefix_where(closed, c => is_padding(c) or c == '\t')
+    plain.add(inside)
+    plain.add(if trailing.is_empty() { `"` } else { `" ` })
+    rest = after
+  }
+
+  plain + rest
 }
 
 // A space of any width, but not a tab or a line break.
