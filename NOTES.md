@@ -43,7 +43,8 @@ None.
   out, I'm told the furthest block that it reached, and that there may still be an order.
 - Going back uses the `--max-steps` of the block that's stuck, at 1,000 steps for each trial that's
   arranged again. So a block of 20,000 trials or more is arranged again only under a higher limit.
-  The search goes back only once it has shown that the block can't follow on.
+  The search goes back only once it has shown that the block can't follow on, and never arranges a
+  block with the next one in mind.
 - balance.txt lists a rule with its ending, among the rules that were checked in every block.
 - A partial rotation is written, with its warning, which comes before any others.
 - Item lists that differ in their number of blocks need a fixed order.
@@ -73,7 +74,8 @@ None.
   column, even for one that's wholly empty.
 - A table gives all the levels of its factors, so no other line can add to them. The levels of `list`
   that it uses have to be written above its own line.
-- A table that's a link to a file outside the design's folder can't be read.
+- A table that's a link to a file outside the design's folder can't be read. If the design itself is
+  a link, its tables are read from beside the link.
 - The name before `when` in a heading may have spaces without being quoted, and `#` starts no comment
   there. Any kind of space may be beside `when`. A tab or a no-break space inside the name is kept.
 - A line break in a `when` heading is a space, even inside quotes or in a repeated row of headings,
@@ -90,13 +92,13 @@ None.
 - Trials are numbered through the whole list, and not from 1 in each block.
 - CSV files are UTF-8 with LF line ends, and levels are written as they are.
 - The folder that holds `--out` has to exist. An empty `--out` folder is replaced by the new one, so
-  it can't be given as `.` or as a link.
+  it can't be given as `.` or as a link, and it doesn't keep its permissions.
 - A build that's killed or runs out of memory leaves a hidden folder, .partial-tree-of-NAME, beside
   `--out`. The next build to the same place removes it.
 - A participant with a million trials takes about 200 MB, or 900 MB if they're all different.
 - A gap of hundreds of trials is slow. A participant takes about 1 s with a gap of 300 in a block of
   1,200 trials, and 5 s with a gap of 900 in a block of 2,000. A gap of 999 across 20,000 blocks of
-  one trial takes 7 s.
+  one trial takes 7 s. A gap of 9,999 across 2,400 different words takes 12 s, though any order keeps it.
 - A refusal usually takes under a second. If only the block orders pass the limit, and only because
   of one of the last groups, each earlier kind of group has its blocks counted first. That took 28 s
   for 1,000 groups whose blocks were nested in 16 other factors.

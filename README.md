@@ -72,6 +72,10 @@ In a rule, `and` joins factors, as in `same color and word` or `color = red and 
 **A rule starts afresh in each block, unless it ends in `across blocks`.** A full rotation has every
 group with every item list in every block order.
 
+**Weights aren't cut to their lowest terms.** `between hand: left*50, right*50` makes the first 50
+people `left`, and a rotation 50 times as long as `left, right` does. Likewise, rotating over
+`valid*80, invalid*20` takes 100 item lists, where `valid*4, invalid` takes 5.
+
 Blocking by a rotated condition and by something nested in the items can give some of a group's
 participants more blocks than others. No order balances that, so it needs `block order fixed`.
 
@@ -120,7 +124,7 @@ lists. Each trial gets its item's cell from the one that fits it. Any heading wi
 this form. It may name any factors, joined by `and` and quoted as in a rule. The design is refused if
 any trial of a full rotation fits none of them, or several. These columns come after all the factors,
 in the order first headed. They aren't factors, so the design can't name them, and they change no
-count, order or warning.
+count, order or warning. Such a heading may be wrapped, since a line break in it is a space.
 
 Save the table as CSV in UTF-8, in the design's own folder, and name it without a folder. It can't
 have a name that `build` could write, such as participants.csv, in any letter case. Wholly empty rows
@@ -185,11 +189,18 @@ So tens of thousands can run out of memory, which ends a build with exit code 10
 Blocking by both the items and their conditions costs more again, even in `check`, which takes
 minutes for 1,000 of each.
 
+Tables of hundreds of columns are slow. Forty lists took 4 s from 2,000 rows of about 60 columns,
+42 s from 1,000 rows of 300, and 114 s from 200 rows of 1,000.
+
 ## When there's no legal order
 
 Nothing is written, and the message names the participant and the block. It says whether no order
 exists, or the search used up its `--max-steps` (20 million for each block) and one still might.
 Raising that limit never changes an order that was found under a lower one.
+
+The search can miss an order even in a single block, if the rules are tight. It does for
+`go*200, stop*100, catch*100` with a go between each two of the others. It then says that there may
+be one.
 
 Under a rule across blocks, each block is arranged to follow on from the trials before it. If it
 turns out that it can't, the search goes back and arranges earlier blocks anew, until that block's
@@ -242,6 +253,10 @@ Only tested:
   nested in those, and up to three order rules.
 - Reading a table, and its mistakes. Generated tables give the same lists, warnings and balance as
   typing them out, and each trial's cells are compared with its item's row.
+- That a comma in a number and a repeated row of headings are refused, and that a wrapped `when`
+  heading or an odd space beside a cell's quotes reads as a plain space does. Each has generated cases.
+- That weights on between factors don't slow `check` or `build`. Generated designs are run with the
+  largest weight that the limit allows.
 - That `when` columns are refused only for a trial that a full rotation really has.
 - That a table is read only from the design's folder. package.stet has to let the program read any
   file, since it has no way to name that folder.
