@@ -98,7 +98,8 @@ None.
 - A participant with a million trials takes about 200 MB, or 900 MB if they're all different.
 - A gap of hundreds of trials is slow. A participant takes about 1 s with a gap of 300 in a block of
   1,200 trials, and 5 s with a gap of 900 in a block of 2,000. A gap of 999 across 20,000 blocks of
-  one trial takes 7 s. A gap of 9,999 across 2,400 different words takes 12 s, though any order keeps it.
+  one trial takes 7 s. A gap of 9,999 across 2,400 different words takes 12 s, though any order
+  keeps it.
 - A refusal usually takes under a second. If only the block orders pass the limit, and only because
   of one of the last groups, each earlier kind of group has its blocks counted first. That took 28 s
   for 1,000 groups whose blocks were nested in 16 other factors.
