@@ -683,6 +683,15 @@ test "a repeated row of headings is refused" with scenarios {
   )
 }
 
+test "a joined table is refused though its headings are marked, quoted and wrapped" with scenarios {
+  with_table(
+    "within side: left\nwithin word from words.csv\n",
+    "word,prime when side = left\r\nnurse,doctor\r\n"
+      + "\u{feff}\"word\",\"prime when\nside = left\"\r\nbutter,bread\r\n",
+    () => expect_refused("words.csv, row 3: it repeats the headings"),
+  )
+}
+
 test "a row with only some of the headings is an item, and so is a lone column's" with scenarios {
   design = "within word from words.csv\nwithin cue from cues.csv\n"
   with_table(design, "word,\ncat,\nword,\nlamp,\n", () => {
@@ -836,6 +845,22 @@ test "wrapped when headings make one column" with scenarios {
       1,5,5,none,nurse,
 
       """
+  })
+}
+
+test "a when heading may be wrapped inside the quotes of a factor or a level" with scenarios {
+  design = "within \"prime type\": \"same word\", other\nwithin word from words.csv\n"
+  rows = "word,\"prime when \"\"prime\ntype\"\" = \"\"same\r\nword\"\"\","
+    + "\"prime when \"\"prime type\"\" = other\"\nnurse,nurse,bread\nbutter,butter,doctor\n"
+  with_table(design, rows, () => {
+    expect run_command("check s/d") == CommandResult {
+      stdout: """
+        Full rotation: 1 participant (1 group x 1 item list x 1 block order)
+        Blocks for each participant: 1
+        Trials for each participant: 4
+
+        """,
+    }
   })
 }
 

@@ -293,6 +293,8 @@ fn expect_read_as(heading: Str, name: Str, pattern: Pattern) {
 
 test "a when heading may name any factors, quoted as in a rule" {
   expect_read_as("p when c=x", "p", [(2, 0)])
+  expect_read_as(`p when"c"=x`, "p", [(2, 0)])
+  expect_read_as("when p when c = x", "when p", [(2, 0)])
   expect_read_as(`p  when "c" = "y z" and n = 1 and w = cat`, "p", [(2, 1), (1, 0), (0, 0)])
   expect_read_as(`# of keys: a, b when c = ""`, "# of keys: a, b", [(2, 2)])
   expect_read_as(`"p when q" when c = "#1"`, "p when q", [(2, 3)])
@@ -343,6 +345,11 @@ test "a when heading can name a factor or a level that has a line break of its o
   expect parse("within w from t", _ => rows).conditionals[0].sources[0].pattern == [(2, 1)]
 }
 
+test "a name in the design itself may be wrapped at a line separator" {
+  rule = "never \"a\u{2028}b\" = \"x\u{2028}y\" then \"a b\" = z"
+  expect parse("within \"a b\": \"x y\", z\n{rule}").rules[0].limit == :ban([(0, 0)], [(0, 1)])
+}
+
 test "wrapping a when heading doesn't hide a repeated row of headings" (
   first: [Wrap; 5],
   again: [Wrap; 5],
@@ -355,6 +362,8 @@ test "mistakes in a when heading" {
   (heading, message) = each(
     ("a=b", "expected 'when', but found '='"),
     ("=", "expected a name for the column, but found '='"),
+    ("\u{200b} when c = x", "expected a name for the column, but found '\u{200b}'"),
+    ("p q when\"c\" = x", "expected 'when', but found 'q'"),
     ("p if c = x", "expected 'when', but found 'if'"),
     ("a = b when c = x", "expected 'when', but found '='"),
     ("p when c =", "expected a level at the end of the line"),

@@ -148,3 +148,9 @@ test "a table is refused at the first row that repeats two headings, and for no 
     expect Sheet("t.csv", text).rows.size == rows.size
   }
 }
+
+test "a byte-order mark before any other row is part of its first cell" {
+  expect Sheet("t.csv", "a,b\n\u{feff}x,y").rows[0].cells == ["\u{feff}x", "y"]
+  expect refusal("a,b\n\u{feff}\"x\",y") == "t.csv, row 2: an unquoted cell contains a quote"
+  expect refusal("a,b\n\u{feff}\"x\",y\na,b") == "t.csv, row 3: it repeats the headings"
+}
