@@ -1,15 +1,14 @@
 // Reads a design. README.md describes the language.
 part parse_table
 
-import scan
-import unicode
 import ./block_order { BlockOrder }
 import ./conditional { Conditional, Source }
 import ./design { Choice, Design, Factor, FactorId, LevelId, Role, Rotation, Table }
 import ./limits { TooLarge }
 import ./rules { Likeness, Limit, Pattern, Rule }
-import ./sheet { BadTable, Row, Sheet, is_when_heading, unwrapped }
+import ./sheet { BadTable, Row, Sheet }
 import ./tokens { Mistake, Statement, visible }
+import ./when_heading { is_same_heading, is_when_heading, look_up }
 
 // The columns that a trial list has before those of the factors.
 pub const reserved_names: List<Text> = ["participant", "block", "trial"]
@@ -262,12 +261,9 @@ fn read_within_factor(design: Design, edit statement: Statement) -> FactorId {
   id
 }
 
-// A line break in a quoted name is a space, unless the name came from a table with that break in
-// it. The same goes for a level.
 fn read_factor_name(design: Design, edit statement: Statement) -> FactorId {
   name = statement.name("the name of a factor")
-  design.factors.find_where(factor => factor.name == name)
-    else design.factors.find_where(factor => factor.name == unwrapped(name))
+  look_up(name, wanted => design.factors.find_where(factor => factor.name == wanted))
     else fail statement.mistake("no factor named '{name}' has been declared")
 }
 
@@ -275,8 +271,7 @@ fn read_factor_name(design: Design, edit statement: Statement) -> FactorId {
 fn read_level(factor: Factor, edit statement: Statement) -> LevelId {
   statement.need("=")
   name = statement.level()
-  factor.level_ids.get(name)
-    else factor.level_ids.get(unwrapped(name))
+  look_up(name, wanted => factor.level_ids.get(wanted))
     else fail statement.mistake(no_such_level(factor, name))
 }
 

@@ -20,7 +20,7 @@ fn read_table(
 
   text = load(name)
   design.tables.push(Table { name, text })
-  declare_table(edit design, Sheet(name, text), Factor { ..item, source: name })
+  declare_table(edit design, Sheet(name, text, is_same_heading), Factor { ..item, source: name })
 }
 
 fn declare_table(edit design: Design, sheet: Sheet, take item: Factor) -> ItemTable {
@@ -124,27 +124,10 @@ fn read_when_columns(edit design: Design, items: ItemTable) {
 
 // NAME when FACTOR = LEVEL and ...
 fn read_when_heading(design: Design, heading: Str) -> (Text, Pattern) {
-  var statement = tokens.heading(with_name_quoted(heading))
-  name = unwrapped(statement.name("a name for the column"))
-  statement.need("when")
+  var (name, statement) = when_heading.split(heading)
   pattern = read_pattern(design, edit statement)
   statement.finish("'and' or the end of the heading")
   (name, pattern)
-}
-
-// Like any other heading, the name before `when` needs no quotes for its spaces or symbols.
-fn with_name_quoted(heading: Str) -> Text {
-  var scanner = scan.new(unicode.trim(heading))
-  loop {
-    word = scanner.eat_chars_while(c => not c.is_space())
-    if word.has('"') or word.has('=') or scanner.is_at_end() { return heading }
-
-    name = scanner.text_since(0)
-    _ = scanner.eat_chars_while(c => c.is_space())
-    if scanner.eat("when") and scanner.peek() is some(next) and next.is_space() {
-      return "\"{name}\" when{scanner.rest}"
-    }
-  }
 }
 
 pub fn no_tables(name: Str) -> Text { fail BadTable { name, message: "there's no such table" } }

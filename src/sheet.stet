@@ -15,14 +15,15 @@ pub data Row { number: Int, cells: List<Text> }
 // It has no empty rows or columns, and every row has a cell for each heading.
 pub data Sheet { name: Text, heading_row: Int, headings: List<Text>, rows: List<Row> }
 
-pub fn Sheet.new(name: Str, text: Str) -> Sheet {
+// `is_same` says whether a later row's cell repeats the heading above it.
+pub fn Sheet.new(name: Str, text: Str, is_same: fn(Str, Str) -> Bool) -> Sheet {
   // A file that's joined on keeps its byte-order mark, which would spoil the cell that follows it.
   if text.contains("\n\u{feff}") {
-    check_headings_come_once(name, filled_rows(name, text.replace("\n\u{feff}", "\n")))
+    check_headings_come_once(name, filled_rows(name, text.replace("\n\u{feff}", "\n")), is_same)
   }
 
   all = filled_rows(name, text)
-  check_headings_come_once(name, all)
+  check_headings_come_once(name, all, is_same)
   if all.size < 2 { fail BadTable { name, message: "it has no items" } }
 
   width = all[0].cells.size
@@ -54,30 +55,19 @@ pub fn Sheet.new(name: Str, text: Str) -> Sheet {
   sheet
 }
 
-fn check_headings_come_once(name: Str, rows: [Row]) {
+fn check_headings_come_once(name: Str, rows: [Row], is_same: fn(Str, Str) -> Bool) {
   headings = rows.first() else return
 
   // A lone column's heading may well be one of its items, since "word" is a word.
   if headings.cells.count(cell => not cell.is_empty()) == 1 { return }
-  if rows[1..].first_where(row => row.repeats(headings.cells)) is some(row) {
+  if rows[1..].first_where(row => row.repeats(headings, is_same)) is some(row) {
     fail BadTable { name, row: row.number, message: "it repeats the headings" }
   }
 }
 
-fn Row.repeats(self, headings: [Text]) -> Bool {
-  if @cells.size != headings.size { return false }
-  for at, heading in headings {
-    cell = @cells[at]
-    is_same = if is_when_heading(heading) {
-      unwrapped(cell) == unwrapped(heading)
-    } else {
-      cell == heading
-    }
-
-    if not is_same { return false }
-  }
-
-  true
+fn Row.repeats(self, headings: Row, is_same: fn(Str, Str) -> Bool) -> Bool {
+  @cells.size == headings.cells.size
+    and every at, heading in headings.cells { is_same(@cells[at], heading) }
 }
 
 fn filled_rows(name: Str, text: Str) -> List<Row> {
@@ -122,14 +112,7 @@ fn with_plain_spaces_around_quotes(text: Str) -> Text {
 // A space of any width, but not a tab or a line break.
 fn is_padding(c: Char) -> Bool { c.is_space() and c != '\t' and not is_line_break(c) }
 
-fn is_line_break(c: Char) -> Bool { c is '\n'..='\r' | '\u{85}' | '\u{2028}' | '\u{2029}' }
-
-// The text with a space in place of each line break. CR LF is one break.
-pub fn unwrapped(text: Str) -> Text {
-  unicode.split_where(text.replace("\r\n", "\n"), c => is_line_break(c)).join(" ")
-}
-
-pub fn is_when_heading(heading: Str) -> Bool { heading.has('=') }
+pub fn is_line_break(c: Char) -> Bool { c is '\n'..='\r' | '\u{85}' | '\u{2028}' | '\u{2029}' }
 
 pub fn Sheet.column(self, heading: Str) -> Size {
   @headings.find_where(own => own == heading)

@@ -1,13 +1,16 @@
+import ./when_heading { is_same_heading }
+
+fn read_sheet(text: Str) -> Sheet { Sheet("t.csv", text, is_same_heading) }
+
 fn refusal(text: Str) -> Text {
-  _ = Sheet("t.csv", text) catch bad { return bad.wording() }
+  _ = read_sheet(text) catch bad { return bad.wording() }
   "accepted"
 }
 
 test "a file as a spreadsheet saves it" {
-  sheet = Sheet(
-    "t.csv",
+  sheet = read_sheet(
     "\u{feff}word, answer,,file,\r\ncat,yes,,\"cat, grey.png\",\r\n,,,,\r\n"
-      + "007,,,\"two\r\nlines\",\r\na*2,no , , \"the \"\"dog\"\"\" ,\r\n",
+      + "007,,,\"two\r\nlines\",\r\na*2,no , , \"the \"\"dog\"\"\" ,\r\n"
   )
   expect sheet.headings == ["word", "answer", "file"]
   expect sheet.rows.map(row => row.number) == [2, 4, 5]
@@ -70,7 +73,7 @@ test "every cell is read exactly, with the number of its row" (
     wanted.push(Row { number: index + 3, cells: [a.text, b.text] })
   }
 
-  expect Sheet("t.csv", text)
+  expect read_sheet(text)
     == Sheet { name: "t.csv", heading_row: 1, headings: ["a", "b"], rows: wanted }
 }
 
@@ -84,7 +87,7 @@ table Pad  | written: Str        | plain: Str {
 
 // The cells of a table, or why it's refused.
 fn reading(text: Str) -> Text {
-  sheet = Sheet("t.csv", text) catch bad { return bad.wording() }
+  sheet = read_sheet(text) catch bad { return bad.wording() }
   "{sheet}"
 }
 
@@ -145,12 +148,12 @@ test "a table is refused at the first row that repeats two headings, and for no 
   if repeats.first() is some(number) {
     expect refusal(text) == "t.csv, row {number}: it repeats the headings"
   } else if not rows.is_empty() {
-    expect Sheet("t.csv", text).rows.size == rows.size
+    expect read_sheet(text).rows.size == rows.size
   }
 }
 
 test "a byte-order mark before any other row is part of its first cell" {
-  expect Sheet("t.csv", "a,b\n\u{feff}x,y").rows[0].cells == ["\u{feff}x", "y"]
+  expect read_sheet("a,b\n\u{feff}x,y").rows[0].cells == ["\u{feff}x", "y"]
   expect refusal("a,b\n\u{feff}\"x\",y") == "t.csv, row 2: an unquoted cell contains a quote"
   expect refusal("a,b\n\u{feff}\"x\",y\na,b") == "t.csv, row 3: it repeats the headings"
 }

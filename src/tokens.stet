@@ -37,9 +37,14 @@ pub fn statements(text: Str) -> List<Statement> {
   found
 }
 
-// A table's heading, in which a line break is just a space. Its mistakes are all on line 1.
-pub fn heading(text: Str) -> Statement {
+// A table's heading, which has no comments. Its mistakes are all on line 1. A `first_word` comes
+// before the text, and is kept whole as if it were quoted.
+pub fn heading(text: Str, first_word: Str? = none) -> Statement {
   var tokens = List<Token>()
+  if first_word is some(word) {
+    tokens.push(Token { kind: :quoted, text: word, line: 1, is_joined: false })
+  }
+
   split_line(text, 1, edit tokens, has_comments: false)
   if tokens.is_empty() { panic("a heading isn't blank") }
   Statement { tokens }
