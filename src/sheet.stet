@@ -17,42 +17,63 @@ pub data Sheet { name: Text, heading_row: Int, headings: List<Text>, rows: List<
 
 // `is_same` says whether a later row's cell repeats the heading above it.
 pub fn Sheet.new(name: Str, text: Str, is_same: fn(Str, Str) -> Bool) -> Sheet {
-  // A file that's joined on keeps its byte-order mark, which would spoil the cell that follows it.
-  if text.contains("\n\u{feff}") {
-    check_headings_come_once(name, filled_rows(name, text.replace("\n\u{feff}", "\n")), is_same)
+  all = read_rows(name, text, is_same)
+  check_shape(name, all)
+  columns = filled_columns(all)
+  check_headings(name, all[0], columns)
+  Sheet {
+    name,
+    heading_row: all[0].number,
+    headings: all[0].cells_in(columns),
+    rows: all[1..].map(row => Row { number: row.number, cells: row.cells_in(columns) }),
   }
+}
 
-  all = filled_rows(name, text)
-  check_headings_come_once(name, all, is_same)
-  if all.size < 2 { fail BadTable { name, message: "it has no items" } }
+// The rows that aren't empty, starting with the headings. Fails if two tables were joined.
+fn read_rows(name: Str, text: Str, is_same: fn(Str, Str) -> Bool) -> List<Row> {
+  // A file that's joined on keeps its byte-order mark, which would spoil the cell that follows it.
+  unmarked = text.replace("\n\u{feff}", "\n")
+  var rows = filled_rows(name, unmarked)
+  check_headings_come_once(name, rows, is_same)
+  if unmarked.size == text.size { return rows }
 
-  width = all[0].cells.size
-  if all.first_where(row => row.cells.size != width) is some(row) {
+  // Those marks began no second table, so they belong to their cells, which are kept exactly.
+  rows = filled_rows(name, text)
+  check_headings_come_once(name, rows, is_same)
+  rows
+}
+
+fn check_shape(name: Str, rows: [Row]) {
+  if rows.size < 2 { fail BadTable { name, message: "it has no items" } }
+
+  width = rows[0].cells.size
+  if rows.first_where(row => row.cells.size != width) is some(row) {
     message = "it has {row.cells.size.with_noun("cell", "cells")}, but the headings have {width}"
     fail BadTable { name, row: row.number, message }
   }
+}
 
-  kept = List.filled_by(width, at => at).filter(at => all.any(row => not row.cells[at].is_empty()))
-  sheet = Sheet {
-    name,
-    heading_row: all[0].number,
-    headings: kept.map(at => copy all[0].cells[at]),
-    rows: all[1..].map(row => Row {
-      number: row.number,
-      cells: kept.map(at => copy row.cells[at]),
-    }),
-  }
+// The positions of the columns that aren't wholly empty.
+fn filled_columns(rows: [Row]) -> List<Int> {
+  List
+    .filled_by(rows[0].cells.size, at => at)
+    .filter(at => rows.any(row => not row.cells[at].is_empty()))
+}
 
+fn Row.cells_in(self, columns: [Int]) -> List<Text> { columns.map(at => copy @cells[at]) }
+
+fn check_headings(name: Str, headings: Row, columns: [Int]) {
   var seen = Set<Text>()
-  for at, heading in sheet.headings {
+  for at in columns {
+    heading = headings.cells[at]
     if heading.is_empty() {
-      fail sheet.bad_heading("column {kept[at] + 1} has no heading")
+      fail BadTable { name, row: headings.number, message: "column {at + 1} has no heading" }
     }
 
-    if not seen.add(heading) { fail sheet.bad_heading("two columns are headed '{heading}'") }
+    if not seen.add(heading) {
+      fail BadTable { name, row: headings.number, message: "two columns are headed '{heading}'" }
+    }
   }
-
-  sheet
 }
 
 fn check_headings_come_once(name: Str, rows: [Row], is_same: fn(Str, Str) -> Bool) {
