@@ -3,7 +3,7 @@ import server/scenarios {
   CommandResult, check_all_or_nothing, check_concurrent, read_file, run_command,
 }
 import /src/lists { accepted, affordable, read_rows }
-import /src/main { SampleSize, build_lists, refused, saved, stroop, with_design }
+import /src/main { SampleSize, build_lists, refused, saved, saved_lists, stroop, with_design }
 import /src/model { Study }
 import /src/recount { read_tables, recount }
 
@@ -119,6 +119,27 @@ test "lists are never overwritten" with scenarios {
       == refused(3, "--out has to be a new or empty folder. Nothing was written.")
     expect saved("o/participant-001.csv") == first
     expect saved("s/d").bytes == stroop
+  })
+}
+
+test "a rotation and a part are written with a warning, and aren't overwritten" with scenarios {
+  design = """
+    between hand: left, right
+    within word: cat, dog
+    within color: red, green
+    rotate word over color
+    """
+  with_design(design, () => {
+    expect run_command("build s/d --seed 1 --out o --participants 5") == CommandResult {
+      stdout: "Wrote 5 trial lists.\n",
+      stderr: "Warning: the last rotation has only 1 of its 4 participants, "
+        + "so groups, items and block orders may not be balanced.\n",
+    }
+
+    lists = saved_lists("o")
+    expect run_command("build s/d --seed 2 --out o")
+      == refused(3, "--out has to be a new or empty folder. Nothing was written.")
+    expect lists.size == 5 and saved_lists("o") == lists
   })
 }
 

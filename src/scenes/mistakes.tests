@@ -36,3 +36,16 @@ test "only a rule may end in across blocks" with scenarios {
       == refused(2, "line 2: expected the end of the line, but found 'across'")
   })
 }
+
+test "items have to fill their conditions, counting the weights" with scenarios {
+  design = """
+    within word: cat, dog, cow, pig, hen, fox
+    within cue: valid*3, invalid
+    rotate word over cue
+    """
+  with_design(design, () => {
+    expect_refused(
+      "line 3: 'word' has 6 items, but needs a multiple of 4 to fill its conditions evenly"
+    )
+  })
+}

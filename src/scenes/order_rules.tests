@@ -19,7 +19,8 @@ test "if one participant has no legal order, nobody gets a list" with scenarios 
 }
 
 test "a search that runs out doesn't say that there's no order" with scenarios {
-  with_design(stroop, () => {
+  runs = "within color: red, green\nrepeat 20\nat most 2 in a row with same color\n"
+  with_design(each(stroop, runs.bytes), () => {
     expect run_command("build s/d --seed 1 --out o --max-steps 5") == refused(
       1,
       "participant 1, block 1: no legal order was found in 5 steps, though there may be one. "

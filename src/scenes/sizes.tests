@@ -28,6 +28,41 @@ test "a group with a weight is still one group" with scenarios {
   })
 }
 
+test "a group's places multiply a rotation, and rounds multiply the blocks" with scenarios {
+  design = """
+    between group: patients, controls*2
+    within task: read, name, judge
+    within word: cat, dog
+    blocks by task
+    rounds 2
+    """
+  with_design(design, () => {
+    expect run_command("check s/d") == report(
+      "18 participants (3 places in 2 groups x 1 item list x 6 block orders)",
+      blocks: "6",
+      trials: "12",
+    )
+  })
+}
+
+test "groups that differ in their blocks share enough block orders for both" with scenarios {
+  design = """
+    between age: child, adult
+    within task in age = child: read, name
+    within task in age = adult: read, name, judge
+    within word: cat, dog
+    blocks by task
+    block order latin
+    """
+  with_design(design, () => {
+    expect run_command("check s/d") == report(
+      "12 participants (2 groups x 1 item list x 6 block orders)",
+      blocks: "2 to 3",
+      trials: "4 to 6",
+    )
+  })
+}
+
 test "the sizes that check and balance.txt give are those of a full rotation's lists" (drawn: Study)
     with scenarios {
   study = accepted(affordable(drawn, 2000))
