@@ -1,11 +1,9 @@
 import csv
 import ./lists { accepted, affordable, full_rotation }
-import ./model { Study }
+import ./model { Study, factor_names }
 import ./parse { parse }
 import ./plan { Plan }
 import ./session
-
-const factor_names: List<Text> = ["f0", "f1", "f2", "item", "form"]
 
 type Pick = Int where 0 <= it < 1000
 
@@ -46,7 +44,7 @@ test "a design is refused just if a trial of its rotation doesn't fit one column
   added: Added?,
 ) {
   study = accepted(affordable(drawn, 1000))
-  trials = full_rotation(study).flat_map(rows => rows.map(row => row.levels + [row.item, row.form]))
+  trials = full_rotation(study).flat_map(rows => rows.map(row => row.cells()))
   headings = headings_for(trials, named, dropped, added)
   if headings.is_empty() { return }
 

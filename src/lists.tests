@@ -1,9 +1,10 @@
-// Runs the program on a generated study, and reads the CSV that it makes.
+// Makes the lists of a design or a generated study, and reads them back.
 import csv
 import ./model { Levels, Study }
 import ./parse { parse }
 import ./plan { Plan }
 import ./session
+import ./tokens { Count }
 
 pub data Row { block: Text, levels: Levels, item: Text, form: Text }
 
@@ -12,11 +13,26 @@ pub fn read_rows(text: Str) -> List<Row> {
     .map(row => Row { block: row[1], levels: row[3..6], item: row[6], form: row[7] })
 }
 
+// Its level of each of `model.factor_names`.
+pub fn Row.cells(self) -> List<Text> { @levels + [@item, @form] }
+
 // What the trials of this row's block have in common.
 pub fn Row.block_kind(self, study: Study) -> Text {
   study.part(@levels, factor => factor.is_blocked)
     + (if study.is_blocked_by_item { " item {@item}" } else { "" })
     + (if study.is_blocked_by_form { " form {@form}" } else { "" })
+}
+
+// Each block of a participant's list, as its trials' levels of the first factor.
+pub fn spell(
+  design: Str,
+  seed: Int = 1,
+  max_steps: Count = 1_000_000,
+  participant: Count = 1,
+) -> List<Text> {
+  plan = Plan(parse(design))
+  session.make(plan, participant, seed, max_steps)
+    .map(block => block.trials.map(trial => copy plan.design.level_names(trial)[0]).join(""))
 }
 
 pub fn full_rotation(study: Study) -> List<List<Row>> {

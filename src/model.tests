@@ -1,6 +1,7 @@
 // Generates designs, and works out what they demand from README.md's words. It calls nothing of the
 // program's.
 
+pub const factor_names: List<Text> = ["f0", "f1", "f2", "item", "form"]
 pub const level_names: List<Text> = ["x", "y", "z"]
 
 // It has a weight for each of those names.

@@ -1,11 +1,9 @@
 // Reads balance.txt, and recounts what it should say from a generated study's lists.
 import ./lists { Row }
-import ./model { Study }
+import ./model { Study, factor_names }
 
 // A table's entries, by the row's levels, as in "f0=x item=2", and the column's heading.
 pub type Table = Map<(Text, Text), Text>
-
-const factor_names: List<Text> = ["f0", "f1", "f2", "item", "form"]
 
 // The tables by their titles.
 pub fn read_tables(text: Str, factors: [Text] = factor_names) -> Map<Text, Table> {
@@ -49,7 +47,7 @@ pub fn recount(study: Study, lists: [List<Row>], is_uneven: Bool) -> Map<Text, T
 }
 
 fn label(row: Row, shown: [Bool]) -> Text {
-  levels = row.levels + [row.item, row.form]
+  levels = row.cells()
   [0, 1, 2, 3, 4].filter(at => shown[at]).map(at => "{factor_names[at]}={levels[at]}").join(" ")
 }
 
@@ -63,9 +61,8 @@ fn conditions(lists: [List<Row>], is_rotated: Bool) -> Table {
   }
 
   for levels, counts in shares {
-    (least, most) = (counts.sorted()[0], counts.sorted()[counts.size - 1])
     entries[(levels, "participants")] = "{counts.size}"
-    entries[(levels, "each has")] = if least == most { "{most}" } else { "{least} to {most}" }
+    entries[(levels, "each has")] = range_of(counts)
     entries[(levels, "in all")] = "{counts.sum()}"
   }
 

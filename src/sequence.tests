@@ -1,14 +1,8 @@
+import ./lists { spell }
 import ./parse { parse }
 import ./plan { Plan }
 import ./puzzles { Drawn, DrawnRule, LeadIn, Level, Puzzle, as_trials }
-
-// The first participant's blocks, each as its trials' levels of the first factor.
-fn spell(design: Str, seed: Int = 1, max_steps: Count = 1_000_000) -> List<Text> {
-  plan = Plan(parse(design))
-  var rng = random.new(seed)
-  arrange_blocks(plan.blocks(plan.seat(1)), plan.design.rules, edit rng, max_steps)
-    .map(block => block.trials.map(trial => copy plan.design.level_names(trial)[0]).join(""))
-}
+import ./session { Stuck }
 
 test "each kind of rule carries on into the next block" {
   design = each(
@@ -24,13 +18,10 @@ test "each kind of rule carries on into the next block" {
 test "a run or a gap reaches back through several short blocks" {
   design = "within w: a, b, c\nwithin t: x\nblocks by w\nrounds 3\n"
   expect spell(design + "at most 9 in a row with same t across blocks").size == 9
-  expect spell(design + "at most 8 in a row with same t across blocks") fails Unfinished {
-    block: 9,
-    ..,
-  }
+  expect spell(design + "at most 8 in a row with same t across blocks") fails Stuck { block: 9, .. }
 
   expect spell(design + "at least 2 between trials with same w across blocks").size == 9
-  expect spell(design + "at least 3 between trials with same w across blocks") fails Unfinished {
+  expect spell(design + "at least 3 between trials with same w across blocks") fails Stuck {
     block: 4,
     ..,
   }
@@ -48,7 +39,7 @@ test "a limit can be far longer than the list" {
   expect spell(design + "at most {Int.max_value()} in a row with same w across blocks").size == 3
   expect spell(
     design + "at least {Int.max_value()} between trials with same w across blocks"
-  ) fails Unfinished { block: 2, obstacle: :impossible_pair(Rule { line: 3, .. }) }
+  ) fails Stuck { block: 2, obstacle: :impossible_pair(Rule { line: 3, .. }), .. }
 }
 
 test "a run is followed back only as far as it goes" {
@@ -60,14 +51,15 @@ test "a run is followed back only as far as it goes" {
 
 test "a block that has no order even by itself is still said to have none" {
   design = "within t: x, y\nwithin c in t = x: b\nwithin c in t = y: r*3, g\nblocks by t\n"
-  expect spell(design + "at most 1 in a row with same c across blocks") fails Unfinished {
+  expect spell(design + "at most 1 in a row with same c across blocks") fails Stuck {
     block: 2,
     obstacle: :own(:impossible_rule(Rule { line: 5, .. })),
+    ..,
   }
 
   expect spell(
     design + "never c = r then c = g across blocks\nnever c = g then c = r"
-  ) fails Unfinished { block: 2, obstacle: :own(:impossible_together) }
+  ) fails Stuck { block: 2, obstacle: :own(:impossible_together), .. }
 }
 
 test "a block is arranged anew if the next can't follow on from it" {

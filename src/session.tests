@@ -1,5 +1,5 @@
 // Reads the CSV of a full rotation, and compares it with what the model demands.
-import ./lists { Row, accepted, affordable, full_rotation, read_rows }
+import ./lists { Row, accepted, affordable, full_rotation, read_rows, spell }
 import ./model { Factor, Levels, Menu, Order, Sort, Study }
 import ./tokens { Mistake }
 import ./written_rules { Reach, Rule, can_finish }
@@ -176,22 +176,41 @@ fn list_of(design: Str, participant: Count, seed: Int) -> List<Row> {
   read_rows(to_csv(plan.design, participant, make(plan, participant, seed, 20_000)))
 }
 
-// If the rules can't be kept, it goes on to try fewer of them.
-fn expect_rules_kept(study: Study, rules: [Rule], participant: Count, seed: Int) {
+// The first `carried` rules end in `across blocks`. If they can't all be kept, it tries fewer.
+fn expect_rules_kept(study: Study, rules: [Rule], carried: Int, participant: Count, seed: Int) {
   free = list_of(study.design(), participant, seed)
-  blocks = free.group_by(row => copy row.block)
-  design = study.design() + rules.map(rule => rule.wording(free)).join("\n")
-  rows = list_of(design, participant, seed) catch Stuck(stuck) {
-    expect stuck.participant == participant
-    block = blocks.get("{stuck.block}") else panic("the block that's blamed doesn't exist")
-    if block.size <= 6 { expect not can_finish([], block, rules, free) }
-    return expect_rules_kept(study, rules[1..], participant, seed)
+  var design = study.design()
+  for at, rule in rules {
+    design += rule.wording(free) + if at < carried { " across blocks\n" } else { "\n" }
   }
 
+  rows = list_of(design, participant, seed) catch Stuck(stuck) {
+    expect stuck.participant == participant
+    expect_rightly_stuck(stuck, free, rules, carried)
+    return expect_rules_kept(study, rules[1..], carried, participant, seed)
+  }
+
+  for rule in rules.first_items(carried) { expect rule.allows(rows, free) }
   expect rows.map(row => copy row.block) == free.map(row => copy row.block)
   for number, block in rows.group_by(row => copy row.block) {
-    expect counts(block) == counts(blocks.get(number) else [])
+    expect counts(block) == counts(free.filter(row => row.block == number))
     for rule in rules { expect rule.allows(block, free) }
+  }
+}
+
+// Tries every order of what's blamed, if that's short. Only a rule across blocks is an excuse for
+// missing an order of so few trials.
+fn expect_rightly_stuck(stuck: Stuck, free: [Row], rules: [Rule], carried: Int) {
+  block = free.filter(row => row.block == "{stuck.block}")
+  expect not block.is_empty()
+  if stuck.obstacle is :impossible_pair(_) {
+    expect carried > 0
+    pair = free.filter(row => row.block == "{stuck.block - 1}") + block
+    if pair.size <= 6 {
+      expect not can_finish([], pair, rules.first_items(carried), free)
+    }
+  } else if block.size <= 6 and (carried == 0 or not stuck.wording().contains("there may be one")) {
+    expect not can_finish([], block, rules, free)
   }
 }
 
@@ -203,38 +222,7 @@ test "order rules are kept in every block, and change nothing but the order" (
   seed: Int,
 ) {
   study = accepted(affordable(drawn, 5000))
-  expect_rules_kept(study, more.first_items(2) + [rule], Int(earlier) + 1, seed)
-}
-
-// The first `carried` rules end in `across blocks`. If they can't be kept, it tries fewer of them.
-fn expect_rules_carried(study: Study, rules: [Rule], carried: Int, participant: Count, seed: Int) {
-  free = list_of(study.design(), participant, seed)
-  var design = study.design()
-  for at, rule in rules {
-    design += rule.wording(free) + if at < carried { " across blocks\n" } else { "\n" }
-  }
-
-  rows = list_of(design, participant, seed) catch Stuck(stuck) {
-    block = free.filter(row => row.block == "{stuck.block}")
-    expect stuck.participant == participant and not block.is_empty()
-    if stuck.obstacle is :impossible_pair(_) {
-      pair = free.filter(row => row.block == "{stuck.block - 1}") + block
-      if pair.size <= 6 {
-        expect not can_finish([], pair, rules.first_items(carried), free)
-      }
-    } else if block.size <= 6 and not stuck.wording().contains("there may be one") {
-      expect not can_finish([], block, rules, free)
-    }
-
-    return expect_rules_carried(study, rules[1..], carried, participant, seed)
-  }
-
-  for rule in rules.first_items(carried) { expect rule.allows(rows, free) }
-  expect rows.map(row => copy row.block) == free.map(row => copy row.block)
-  for number, block in rows.group_by(row => copy row.block) {
-    expect counts(block) == counts(free.filter(row => row.block == number))
-    for rule in rules { expect rule.allows(block, free) }
-  }
+  expect_rules_kept(study, more.first_items(2) + [rule], 0, Int(earlier) + 1, seed)
 }
 
 test "a rule that ends in across blocks is kept from a list's first row to its last" (
@@ -246,14 +234,13 @@ test "a rule that ends in across blocks is kept from a list's first row to its l
   seed: Int,
 ) {
   study = accepted(affordable(drawn, 5000))
-  expect_rules_carried(study, more.first_items(2) + [rule], carried, Int(earlier) + 1, seed)
+  expect_rules_kept(study, more.first_items(2) + [rule], carried, Int(earlier) + 1, seed)
 }
 
 // People rely on a seed to give them their lists again, so a change to this is a breaking change.
 test "a seed's list stays the same" {
-  plan = Plan(parse.parse("within c: r, g, b\nrepeat 4\nat most 1 in a row with same c"))
-  trials = make(plan, 3, 2027, 100_000)[0].trials
-  expect trials.flat_map(trial => plan.design.level_names(trial)).join("") == "brbrgbgrgbrg"
+  design = "within c: r, g, b\nrepeat 4\nat most 1 in a row with same c"
+  expect spell(design, seed: 2027, max_steps: 100_000, participant: 3) == ["brbrgbgrgbrg"]
 }
 
 test "a seed's list of several blocks stays the same" {
@@ -273,12 +260,5 @@ test "a seed's list of several blocks stays the same" {
       "fchaedgb".repeat(5) + " " + "fhadgbce".repeat(5),
     ),
   )
-  expect spell(design, 3, 2027).join(" ") == words
-}
-
-// Each block of a list, as its trials' levels of the first factor.
-fn spell(design: Str, participant: Count, seed: Int, max_steps: Count = 100_000) -> List<Text> {
-  plan = Plan(parse.parse(design))
-  make(plan, participant, seed, max_steps)
-    .map(block => block.trials.map(trial => copy plan.design.level_names(trial)[0]).join(""))
+  expect spell(design, seed: 2027, max_steps: 100_000, participant: 3).join(" ") == words
 }

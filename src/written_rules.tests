@@ -1,6 +1,7 @@
 // Generates order rules in README.md's words, and judges a list's rows by them. It calls nothing of
 // the program's, so it covers the reading of a rule as well as the search.
 import ./lists { Row }
+import ./model { factor_names }
 
 pub type Column = Int where 0 <= it <= 4
 pub type Reach = Int where 1 <= it <= 3
@@ -14,16 +15,14 @@ pub data Pattern { columns: Columns, sample: u8 }
 pub type Likeness = same(Columns) | both_have(Pattern)
 pub type Rule = run(Reach, Likeness) | gap(Reach, Likeness) | ban(Pattern, Pattern)
 
-const column_names: List<Text> = ["f0", "f1", "f2", "item", "form"]
-
 fn Columns.list(self) -> List<Int> {
   [0, 1, 2, 3, 4].filter(column => column == @first or @second == column)
 }
 
 // Such as "f0 = x and item = 3".
 fn Columns.describe(self, row: Row) -> Text {
-  cells = row.levels + [row.item, row.form]
-  @list().map(column => "{column_names[column]} = {cells[column]}").join(" and ")
+  cells = row.cells()
+  @list().map(column => "{factor_names[column]} = {cells[column]}").join(" and ")
 }
 
 fn Pattern.wording(self, samples: [Row]) -> Text {
@@ -36,7 +35,7 @@ fn Pattern.is_met_by(self, row: Row, samples: [Row]) -> Bool {
 
 fn Likeness.wording(self, samples: [Row]) -> Text {
   match self {
-    :same(columns) => "same " + columns.list().map(at => copy column_names[at]).join(" and ")
+    :same(columns) => "same " + columns.list().map(at => copy factor_names[at]).join(" and ")
     :both_have(pattern) => pattern.wording(samples)
   }
 }
