@@ -1,7 +1,7 @@
 // Puts a block's trials in a random order that keeps every rule, or says why it couldn't.
 import random { Rng }
 import ./backtrack
-import ./cards { Card, same_lead_in }
+import ./deck { Deck }
 import ./design { Combination }
 import ./repair
 import ./rules { Rule, is_legal, keeps_all }
@@ -25,10 +25,10 @@ pub fn NoOrder.rule(self) -> Rule? {
   if self is :impossible_rule(rule) { rule } else { none }
 }
 
-// The block follows on from `before` under the rules that hold across blocks. So a failure only
+// The block follows on from its lead-in under the rules that hold across blocks. So a failure only
 // speaks of the orders that come after those trials.
 pub fn arrange(
-  before: [Combination],
+  lead_in: [Combination],
   trials: [Combination],
   rules: [Rule],
   edit rng: Rng,
@@ -37,48 +37,42 @@ pub fn arrange(
   claim if succeeds { is_permutation(result, trials) }
   claim if succeeds { keeps_all(result, rules) }
 
-  start = before.size
-  var order = cards.deal(before, trials, rules)
-  spec dealt = order
-  if Stock(order, start, rules).doomed_rule(order[..start], rules) is some(index) {
-    fail NoOrder.impossible_rule(rules[index])
-  }
+  var deck = Deck(lead_in, trials, rules)
+  if doomed_rule(deck, rules) is some(rule) { fail NoOrder.impossible_rule(rule) }
 
   if rules.is_empty() {
-    rng.shuffle(edit order[start..])
+    deck.shuffle(edit rng)
   } else {
-    search(edit order, start, rules, edit rng, edit budget)
-    stir(edit order, start, rules, edit rng)
+    search(edit deck, rules, edit rng, edit budget)
+    stir(edit deck, rules, edit rng)
   }
 
-  proof only_the_block_moved(order, dealt, start)
-  prove dealt[start..].map(card => card.trial) == trials
-  arranged = order[start..].map(card => card.trial)
+  arranged = deck.block().map(card => card.trial)
   if not is_legal(arranged, rules) { panic("the search returned an order that breaks a rule") }
   arranged
 }
 
-// A rule that counting alone shows no order of these trials can keep. It may miss one.
-pub fn doomed_rule(trials: [Combination], rules: [Rule]) -> Rule? {
-  index = try Stock(cards.deal([], trials, rules), 0, rules).doomed_rule([], rules)
+// A rule that counting alone shows no order of the deck's block can keep. It may miss one.
+pub fn doomed_rule(deck: Deck, rules: [Rule]) -> Rule? {
+  index = try Stock(deck, rules).doomed_rule(deck.lead_in(), rules)
   rules[index]
 }
 
 // Gives the two searches ever longer turns, each from a new shuffle. The limit only cuts the last
 // turn short, so raising it never changes an order that was found under the lower one.
-fn search(edit order: List<Card>, start: Size, rules: [Rule], edit rng: Rng, edit budget: Budget) {
-  claim is_permutation(order, old order) and same_lead_in(order, old order, start)
+fn search(edit deck: Deck, rules: [Rule], edit rng: Rng, edit budget: Budget) {
+  claim deck.is_reordering_of(old deck)
 
-  var turn_steps = 1000 + 50 * (order.size - start)
+  var turn_steps = 1000 + 50 * deck.size()
   var is_repairing = true
   while budget.left > 0 {
     steps = min(turn_steps, budget.left)
     budget.left -= steps
-    rng.shuffle(edit order[start..])
+    deck.shuffle(edit rng)
     if is_repairing {
-      if repair.repair(edit order, start, rules, edit rng, steps) { return }
+      if repair.repair(edit deck, rules, edit rng, steps) { return }
     } else {
-      match backtrack.search(edit order, start, rules, steps) {
+      match backtrack.search(edit deck, rules, steps) {
         :found => return
         :exhausted => fail NoOrder.impossible_together
         :out_of_steps => turn_steps += turn_steps / 4
@@ -89,11 +83,4 @@ fn search(edit order: List<Card>, start: Size, rules: [Rule], edit rng: Rng, edi
   }
 
   fail NoOrder.gave_up(budget.max_steps)
-}
-
-proof fn only_the_block_moved(order: [Card], was: [Card], start: Int) {
-  require 0 <= start <= was.size, is_permutation(order, was), same_lead_in(order, was, start)
-  claim is_permutation(order[start..], was[start..])
-
-  prove order[..start] == was[..start]
 }

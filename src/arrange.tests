@@ -2,7 +2,7 @@ import ./puzzles { Drawn, LeadIn, Puzzle, from_design }
 
 fn solve(puzzle: Puzzle, seed: Int = 1, max_steps: Count = default_max_steps) -> List<Combination> {
   var rng = random.new(seed), budget = Budget(max_steps)
-  arrange(puzzle.before, puzzle.trials, puzzle.rules, edit rng, edit budget)
+  arrange(puzzle.lead_in, puzzle.trials, puzzle.rules, edit rng, edit budget)
 }
 
 fn expect_right_answer(puzzle: Puzzle, seed: Int) {

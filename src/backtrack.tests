@@ -1,11 +1,11 @@
 import ./puzzles { Drawn, LeadIn, Puzzle }
 
 fn expect_right_answer(puzzle: Puzzle) {
-  var order = puzzle.deal()
-  outcome = search(edit order, puzzle.before.size, puzzle.rules, 1_000_000)
+  var deck = puzzle.deal()
+  outcome = search(edit deck, puzzle.rules, 1_000_000)
   if puzzle.has_legal_order() {
     expect outcome == :found
-    expect puzzle.allows(order[puzzle.before.size..].map(card => card.trial))
+    expect puzzle.is_solved_by(deck)
   } else {
     expect outcome == :exhausted
   }
@@ -53,6 +53,6 @@ test "each kind of rule is decided rightly on both sides of what's possible" {
 
 test "running out of steps isn't taken for having tried everything" {
   puzzle = puzzles.from_design("within c: r*5, g*5\nat most 1 in a row with same c")
-  var order = puzzle.deal()
-  expect search(edit order, 0, puzzle.rules, 5) == :out_of_steps
+  var deck = puzzle.deal()
+  expect search(edit deck, puzzle.rules, 5) == :out_of_steps
 }

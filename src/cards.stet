@@ -15,19 +15,18 @@ pub data Card {
   kind: Int,           // No rule can tell two cards of one kind apart.
 }
 
-// The cards of the trials before a block, and then the block's own. The search never moves the
-// earlier ones, and they're free of any rule that starts afresh.
-pub fn deal(before: [Combination], trials: [Combination], rules: [Rule]) -> List<Card> {
-  claim result.map(card => card.trial) == before + trials
+// The cards of a block's lead-in, which are free of any rule that starts afresh, and then its own.
+pub fn deal(lead_in: [Combination], trials: [Combination], rules: [Rule]) -> List<Card> {
+  claim result.map(card => card.trial) == lead_in + trials
 
   var seen = List.filled(rules.size, Map<Combination, Int>()), kinds = Map<List<Int>, Int>()
   var dealt = List<Card>()
-  for at in 0..before.size + trials.size {
-    is_earlier = at < before.size
-    trial = if is_earlier { before[at] } else { trials[at - before.size] }
+  for at in 0..lead_in.size + trials.size {
+    is_lead_in = at < lead_in.size
+    trial = if is_lead_in { lead_in[at] } else { trials[at - lead_in.size] }
     var classes = List<Int>()
     for index, rule in rules {
-      applies = rule.is_across_blocks or not is_earlier
+      applies = rule.is_across_blocks or not is_lead_in
       classes.push(if applies { class_of(trial, rule.limit, edit seen[index]) } else { free })
     }
 
@@ -36,11 +35,6 @@ pub fn deal(before: [Combination], trials: [Combination], rules: [Rule]) -> List
   }
 
   dealt
-}
-
-// The cards before `start` haven't moved.
-pub spec fn same_lead_in(order: [Card], was: [Card], start: Int) -> Bool {
-  order.size == was.size and every at in 0..min(start, order.size) { order[at] == was[at] }
 }
 
 fn class_of(trial: Combination, limit: Limit, edit seen: Map<Combination, Int>) -> Int {

@@ -1,14 +1,19 @@
 // Small blocks with rules, and a judge of their orders, for the tests of the search.
-import ./cards { Card }
+import ./deck { Deck }
 import ./design { Combination }
 import ./parse { parse }
 import ./plan { Plan }
 import ./rules { Likeness, Limit, Pattern, Rule }
 
-// `before` has the trials of earlier blocks, which needn't keep the rules among themselves.
-pub data Puzzle { before: List<Combination> = [], trials: List<Combination>, rules: List<Rule> }
+// `lead_in` has the trials of earlier blocks, which needn't keep the rules among themselves.
+pub data Puzzle { lead_in: List<Combination> = [], trials: List<Combination>, rules: List<Rule> }
 
-pub fn Puzzle.deal(self) -> List<Card> { cards.deal(@before, @trials, @rules) }
+pub fn Puzzle.deal(self) -> Deck { Deck(@lead_in, @trials, @rules) }
+
+// The deck still has the lead-in that it was dealt, and its block keeps the rules after that.
+pub fn Puzzle.is_solved_by(self, deck: Deck) -> Bool {
+  deck.lead_in() == @deal().lead_in() and @allows(deck.block().map(card => card.trial))
+}
 
 // The first block of a design's first participant.
 pub fn from_design(text: Str) -> Puzzle {
@@ -64,7 +69,7 @@ pub fn as_trials(drawn: [(Level, Level)]) -> List<Combination> {
 }
 
 pub fn Puzzle.after(self, lead_in: LeadIn) -> Puzzle {
-  var puzzle = Puzzle { ..self, before: as_trials(lead_in.trials) }
+  var puzzle = Puzzle { ..self, lead_in: as_trials(lead_in.trials) }
   for at, edit rule in puzzle.rules { rule.is_across_blocks = lead_in.is_across_blocks[at] }
   puzzle
 }
@@ -137,7 +142,7 @@ fn Puzzle.can_finish(
 
   if not left.is_empty() { return false }
   next = later.first() else return true
-  Puzzle { before: @before + placed, trials: next, rules: @rules }.can_lead_into(later[1..])
+  Puzzle { lead_in: @lead_in + placed, trials: next, rules: @rules }.can_lead_into(later[1..])
 }
 
 pub fn Puzzle.allows(self, order: [Combination]) -> Bool {
@@ -146,7 +151,7 @@ pub fn Puzzle.allows(self, order: [Combination]) -> Bool {
 
 fn Puzzle.may_come_next(self, placed: [Combination], next: Combination) -> Bool {
   @rules.all(rule => if rule.is_across_blocks {
-    may_follow(@before + placed, next, rule.limit)
+    may_follow(@lead_in + placed, next, rule.limit)
   } else {
     may_follow(placed, next, rule.limit)
   })

@@ -3,6 +3,7 @@
 import random { Rng }
 import ./arrange { Budget, NoOrder, arrange, doomed_rule }
 import ./cards { may_reach }
+import ./deck { Deck }
 import ./design { Combination }
 import ./plan { Block }
 import ./rules { Rule, is_legal, keeps, keeps_all }
@@ -92,7 +93,10 @@ fn extend(
 
     // Nor is it for a gap that's wider than two blocks can give, which is an easy mistake to make.
     pair = planned.last_items(2).flat_map(block => block.trials)
-    if doomed_rule(pair, carried(rules)) is some(rule) { fail Obstacle.impossible_pair(rule) }
+    across = carried(rules)
+    if doomed_rule(Deck([], pair, across), across) is some(rule) {
+      fail Obstacle.impossible_pair(rule)
+    }
 
     if not retry(edit blocks, planned, rules, edit rng, edit budget) {
       fail Obstacle.dead_end(reason.rule(), max_steps)

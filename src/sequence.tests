@@ -144,7 +144,7 @@ test "a few short blocks get a list just when trying them all finds one" (
   }
 
   for at, block in blocks {
-    before = blocks[..at].flat_map(earlier => earlier.trials)
-    expect Puzzle { before, trials: block.trials, rules }.allows(block.trials)
+    earlier = blocks[..at].flat_map(own => own.trials)
+    expect Puzzle { lead_in: earlier, trials: block.trials, rules }.allows(block.trials)
   }
 }

@@ -1,24 +1,30 @@
 // Counts the cards that are still to be placed, to see early that they can't all fit.
 import ./cards { Card, first_and_second, first_only, free, second_only }
+import ./deck { Deck }
 import ./rules { Rule }
 
 // For each rule, the number of cards left in each of its classes.
 pub type Stock { counts: List<List<Int>>, size: Int = 0 }
 
-// The cards before `start` are already placed, but their classes need a count too.
-pub fn Stock.new(order: [Card], start: Size, rules: [Rule]) -> Stock {
-  var stock = Stock { counts: List.filled(rules.size, List.filled(first_and_second + 1, 0)) }
-  for card in order { stock.add(card) }
-  for card in order[..start] { stock.remove(card) }
+// It starts with the whole block. A class that only the lead-in has gets a count of 0.
+pub fn Stock.new(deck: Deck, rules: [Rule]) -> Stock {
+  all = deck.front(deck.size())
+  var stock = Stock {
+    counts: List.filled_by(rules.size, rule => List.filled(highest_class(all, rule) + 1, 0)),
+  }
+
+  for card in deck.block() { stock.add(card) }
   stock
 }
 
-pub fn Stock.add(edit self, card: Card) {
-  for rule, class in card.classes {
-    @counts[rule].grow_to(class + 1, 0)
-    @counts[rule][class] += 1
-  }
+fn highest_class(all: [Card], rule: Int) -> Int {
+  var highest = first_and_second
+  for card in all { highest = max(highest, card.classes[rule]) }
+  highest
+}
 
+pub fn Stock.add(edit self, card: Card) {
+  for rule, class in card.classes { @counts[rule][class] += 1 }
   @size += 1
 }
 
