@@ -16,9 +16,11 @@ const tries_at_each_depth = 20
 // Stirring takes no steps, so without this price a hopeless design would be retried for minutes.
 const steps_to_redo_a_trial = 1000
 
+// Why a block couldn't be added. The first two are so whatever order the earlier blocks have.
 pub type Obstacle =
-  | own(NoOrder)                         // this is so whatever order the earlier blocks have
-  | impossible_pair(Rule)                // no order of this block and the one before keeps the rule
+  | impossible_block(rule: Rule?)        // it has no order even by itself, for one rule or them all
+  | impossible_pair(Rule)                // no order of it and the block before keeps the rule
+  | out_of_steps(Int)                    // they ran out before the search could go back
   | dead_end(rule: Rule?, steps: Count)  // it followed on from none of the orders that were tried
 
 // Blocks are numbered from 1.
@@ -84,23 +86,43 @@ fn extend(
 
   var budget = Budget(max_steps)
   add_next(edit blocks, planned, rules, edit rng, edit budget) catch reason {
-    if lead_in(blocks, rules).is_empty() or reason is :gave_up(_) { fail Obstacle.own(reason) }
-
-    // It's no use going back for a block that has no order even by itself.
-    _ = arrange([], planned[blocks.size].trials, rules, edit rng, edit budget) catch alone {
-      fail Obstacle.own(alone)
-    }
-
-    // Nor is it for a gap that's wider than two blocks can give, which is an easy mistake to make.
-    pair = planned.last_items(2).flat_map(block => block.trials)
-    across = carried(rules)
-    if doomed_rule(Deck([], pair, across), across) is some(rule) {
-      fail Obstacle.impossible_pair(rule)
-    }
-
+    check_going_back_may_help(blocks, planned, rules, reason, edit rng, edit budget)
     if not retry(edit blocks, planned, rules, edit rng, edit budget) {
       fail Obstacle.dead_end(reason.rule(), max_steps)
     }
+  }
+}
+
+// The last of the planned blocks got no order after the others, for this reason. Fails with the
+// obstacle unless it's worth giving them other orders.
+fn check_going_back_may_help(
+  blocks: [Block],
+  planned: [Block],
+  rules: [Rule],
+  reason: NoOrder,
+  edit rng: Rng,
+  edit budget: Budget,
+) {
+  // Going back takes steps, and changes nothing for a block that has no lead-in.
+  if reason is :gave_up(_) or lead_in(blocks, rules).is_empty() { fail as_obstacle(reason) }
+
+  // It's no use for a block that has no order even by itself.
+  _ = arrange([], planned[blocks.size].trials, rules, edit rng, edit budget) catch alone {
+    fail as_obstacle(alone)
+  }
+
+  // Nor is it for a gap that's wider than two blocks can give, which is an easy mistake to make.
+  across = carried(rules)
+  pair = Deck([], planned.last_items(2).flat_map(block => block.trials), across)
+  if doomed_rule(pair, across) is some(rule) { fail Obstacle.impossible_pair(rule) }
+}
+
+// For a search that ran out of steps, or whose block had no lead-in.
+fn as_obstacle(reason: NoOrder) -> Obstacle {
+  match reason {
+    :impossible_rule(rule) => :impossible_block(rule)
+    :impossible_together => :impossible_block(none)
+    :gave_up(steps) => :out_of_steps(steps)
   }
 }
 
@@ -153,7 +175,7 @@ fn add_next(
   blocks.push(Block { levels: next.levels, trials })
 }
 
-// The trials at the end of these blocks that may bear on the next one, in their order.
+// The next block's lead-in: the trials at the end of these that may bear on it, in their order.
 fn lead_in(blocks: [Block], rules: [Rule]) -> List<Combination> {
   var trials = List<Combination>()
   for block in reverse blocks {
@@ -174,11 +196,11 @@ fn lead_in(blocks: [Block], rules: [Rule]) -> List<Combination> {
 
 pub fn Obstacle.wording(self) -> Text {
   match self {
-    :own(:impossible_rule(rule)) => "no order of its trials can keep {cite(rule)}"
-    :own(:impossible_together) => "no order of its trials can keep all the rules"
-    :own(:gave_up(steps)) => not_found(steps, "")
+    :impossible_block(some(rule)) => "no order of its trials can keep {cite(rule)}"
+    :impossible_block(none) => "no order of its trials can keep all the rules"
     :impossible_pair(rule) =>
       "no order of its trials and the previous block's can keep {cite(rule)}"
+    :out_of_steps(steps) => not_found(steps, "")
     :dead_end(none, steps) => not_found(steps, " that follows on from the earlier blocks")
     :dead_end(some(rule), steps) =>
       not_found(steps, " that follows on from the earlier blocks under {cite(rule)}")

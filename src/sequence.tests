@@ -53,13 +53,25 @@ test "a block that has no order even by itself is still said to have none" {
   design = "within t: x, y\nwithin c in t = x: b\nwithin c in t = y: r*3, g\nblocks by t\n"
   expect spell(design + "at most 1 in a row with same c across blocks") fails Stuck {
     block: 2,
-    obstacle: :own(:impossible_rule(Rule { line: 5, .. })),
+    obstacle: :impossible_block(some(Rule { line: 5, .. })),
     ..,
   }
 
   expect spell(
     design + "never c = r then c = g across blocks\nnever c = g then c = r"
-  ) fails Stuck { block: 2, obstacle: :own(:impossible_together), .. }
+  ) fails Stuck { block: 2, obstacle: :impossible_block(none), .. }
+}
+
+test "a block that runs out of steps after its lead-in isn't said to have no order" {
+  design = """
+    within t: x, y
+    within c in t = x: r
+    within c in t = y: r*50, g*50
+    blocks by t
+    at most 1 in a row with same c across blocks
+    """
+  expect spell(design).size == 2
+  expect spell(design, max_steps: 99) fails Stuck { block: 2, obstacle: :out_of_steps(99), .. }
 }
 
 test "a block is arranged anew if the next can't follow on from it" {
@@ -132,7 +144,8 @@ test "a few short blocks get a list just when trying them all finds one" (
     expect start.can_lead_into(trials[..unfinished.block - 1])
     expect not start.can_lead_into(trials[..unfinished.block])
     alone = Puzzle { trials: trials[unfinished.block - 1], rules }
-    expect (unfinished.obstacle is :own(_)) == not alone.has_legal_order()
+    expect unfinished.obstacle is not :out_of_steps(_)
+    expect (unfinished.obstacle is :impossible_block(_)) == not alone.has_legal_order()
     if unfinished.obstacle is :impossible_pair(rule) {
       expect rules.has(rule) and rule.is_across_blocks
       expect not Puzzle { trials: [], rules: [rule] }.can_lead_into(
