@@ -27,8 +27,8 @@ pub fn BlockOrder.block_at(self, blocks: Size, order: Size, position: Size) -> S
     :balanced => {
       // An odd number of blocks needs the square's mirror image too.
       is_mirrored = order % @period(blocks) >= blocks
-      place = if is_mirrored { blocks - 1 - position } else { position }
-      latin.cyclic(order, zigzag(blocks, place), blocks)
+      step = if is_mirrored { blocks - 1 - position } else { position }
+      latin.cyclic(order, zigzag(blocks, step), blocks)
     }
     :latin => latin.cyclic(order, position, blocks)
     :fixed => position
@@ -36,10 +36,10 @@ pub fn BlockOrder.block_at(self, blocks: Size, order: Size, position: Size) -> S
 }
 
 // The first row of a Williams square: 0, 1, n - 1, 2, n - 2 and so on.
-fn zigzag(blocks: Size, place: Size) -> Size {
-  require place < blocks
+fn zigzag(blocks: Size, step: Size) -> Size {
+  require step < blocks
 
-  if place % 2 == 1 or place == 0 { (place + 1) / 2 } else { blocks - place / 2 }
+  if step % 2 == 1 or step == 0 { (step + 1) / 2 } else { blocks - step / 2 }
 }
 
 // The same for proofs, which can't call code inside a sum. Its lemmas give it its meaning.
@@ -52,8 +52,8 @@ pub spec fn BlockOrder.entry(self, blocks: Int, order: Int, position: Int) -> In
 // The column of the cyclic square that a position reads in this lap of the orders.
 spec fn BlockOrder.column(self, blocks: Int, lap: Int, position: Int) -> Int {
   if self is not :balanced { return position }
-  place = if blocks % 2 == 1 and lap % 2 == 1 { blocks - 1 - position } else { position }
-  if place % 2 == 1 or place == 0 { (place + 1) / 2 } else { blocks - place / 2 }
+  step = if blocks % 2 == 1 and lap % 2 == 1 { blocks - 1 - position } else { position }
+  if step % 2 == 1 or step == 0 { (step + 1) / 2 } else { blocks - step / 2 }
 }
 
 // An order has as many positions as there are blocks, so none is left out either.

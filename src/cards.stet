@@ -56,7 +56,7 @@ fn fits(trial: Combination, pattern: Pattern) -> Bool {
   true
 }
 
-// False if a rule can't reach back from a block to this trial, which is `distance` places before
+// False if a rule can't reach back from a block to this trial, which is `distance` trials before
 // it, or to any earlier one. `last` is the trial right before the block, whose run may go on into
 // it.
 pub fn may_reach(limit: Limit, distance: Int, trial: Combination, last: Combination) -> Bool {

@@ -94,8 +94,8 @@ pub fn Catalog.design(self) -> Text {
 pub fn Catalog.typed_out(self) -> Text {
   var text = ""
   for list, own in @rows().group_by(row => copy row.0) {
-    place = if @lists is :unlisted { "" } else { " in list = {list}" }
-    text += "within word{place}: {own.map(((_, word)) => "w{word}").join(", ")}\n"
+    nesting = if @lists is :unlisted { "" } else { " in list = {list}" }
+    text += "within word{nesting}: {own.map(((_, word)) => "w{word}").join(", ")}\n"
   }
 
   for word in Set.of(@rows().map(row => row.1)) {

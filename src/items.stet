@@ -85,12 +85,12 @@ fn check_pool(design: Design, rotation: Rotation, outer: Combination, period: In
 
   factor = design.factors[rotation.item]
   names = design.level_names(outer)
-  place = if factor.parent is none { "" } else { " in {names.join(" / ")}" }
+  nesting = if factor.parent is none { "" } else { " in {names.join(" / ")}" }
   item_count = design.choices_in(outer, rotation.item).size
   if item_count % period != 0 {
     fail Mistake {
       line: rotation.line,
-      message: "'{factor.name}' has {item_count.with_noun("item", "items")}{place}, "
+      message: "'{factor.name}' has {item_count.with_noun("item", "items")}{nesting}, "
         + "but needs a multiple of {period} to fill its conditions evenly",
     }
   }
@@ -100,7 +100,7 @@ fn check_pool(design: Design, rotation: Rotation, outer: Combination, period: In
   if Set.of(by_item.map((_, own) => total(own))).size > 1 {
     fail Mistake {
       line: rotation.line,
-      message: "the items of '{factor.name}'{place} need equal numbers of trials to be rotated",
+      message: "the items of '{factor.name}'{nesting} need equal numbers of trials to be rotated",
     }
   }
 }

@@ -8,7 +8,7 @@ pub fn cyclic(row: Size, column: Size, size: Size) -> Size {
   (row + column) % size
 }
 
-// How often `symbol` comes in the first `length` places of a row of the cyclic square. The square
+// How often `symbol` comes in the first `length` columns of a row of the cyclic square. The square
 // is symmetric, so this is true of a column too.
 pub spec fn visits(row: Int, length: Int, size: Int, symbol: Int) -> Int {
   if length <= 0 or size <= 0 { return 0 }
@@ -27,7 +27,7 @@ pub proof fn whole_laps_visit_equally(row: Int, laps: Int, size: Int, symbol: In
 // So whatever is added up along whole laps, each symbol gives its share once in each.
 pub proof fn sum_along_laps(row: Int, length: Int, size: Int, share: fn(Int) -> Int) {
   require row >= 0, length >= 0, size >= 1, length % size == 0
-  claim range_list(0, length).sum(place => share((row + place) % size))
+  claim range_list(0, length).sum(column => share((row + column) % size))
     == length / size * range_list(0, size).sum(share)
 
   symbols = range_list(0, size)
@@ -46,7 +46,7 @@ pub proof fn sum_along_laps(row: Int, length: Int, size: Int, share: fn(Int) -> 
 
 proof fn sum_by_visits(row: Int, length: Int, size: Int, share: fn(Int) -> Int) {
   require row >= 0, length >= 0, size >= 1
-  claim range_list(0, length).sum(place => share((row + place) % size))
+  claim range_list(0, length).sum(column => share((row + column) % size))
     == range_list(0, size).sum(symbol => visits(row, length, size, symbol) * share(symbol))
 
   if length == 0 { return }

@@ -61,6 +61,5 @@ pub fn accepted(study: Study) -> Study {
 
 fn rows_needed(study: Study) -> Int {
   plan = Plan(parse(accepted(study).design()))
-  plan.rotation_size / plan.places.size
-    * plan.places.sum(group => plan.workload(plan.groups[group], 0).1)
+  plan.rotation_size / plan.places.size * plan.places.sum(id => plan.workload(plan.groups[id], 0).1)
 }

@@ -21,7 +21,7 @@ claim never uses files except [
   file_trees.TreeWriter.add_file,
 ]
 
-// The limits in package.stet can't name a design's folder, so this keeps the reading to two places.
+// The limits in package.stet can't name a design's folder, so only two functions may read files.
 claim never uses files.read except [
   read_source,
   load_table,

@@ -21,17 +21,17 @@ pub table Sort | form: Str | doubled_mark: Str | doubled_forms: Str | doubled_tr
 }
 
 pub type Use = crossed | rotated | between
-pub type Place = Int where 0 <= it <= 2
+pub type FactorNumber = Int where 0 <= it <= 2
 pub type Few = Int where 1 <= it <= 2
 pub type Order = balanced | latin | fixed
 
 // A nested factor has a menu for each of its parent's levels, and another has just the first.
-pub data Factor { use: Use, parent: Place?, menus: [Menu; 3], is_blocked: Bool }
+pub data Factor { use: Use, parent: FactorNumber?, menus: [Menu; 3], is_blocked: Bool }
 
 // The design has factors f0 to f2, then `item`, and then `form`, which is nested in that.
 pub data Study {
   factors: [Factor; 3],
-  item_parent: Place?,
+  item_parent: FactorNumber?,
   sorts: [Sort; 3],  // The items take these in turn.
   is_doubled: Bool,
   is_blocked_by_item: Bool,
@@ -87,15 +87,15 @@ pub fn Study.made_smaller(self) -> Study {
   panic("a study of single levels is small enough")
 }
 
-fn place_of(level: Text) -> Int { level_names.find(level) else panic("a level is x, y or z") }
+fn position_of(level: Text) -> Int { level_names.find(level) else panic("a level is x, y or z") }
 
 fn Factor.menu(self, levels: Levels) -> Menu {
-  @menus[if @parent is some(parent) { place_of(levels[parent]) } else { 0 }]
+  @menus[if @parent is some(parent) { position_of(levels[parent]) } else { 0 }]
 }
 
 pub fn Study.holds_items(self, at: Int) -> Bool {
   var outer = @item_parent
-  while outer is some(place) and place != at { outer = @factors[place].parent }
+  while outer is some(id) and id != at { outer = @factors[id].parent }
   outer is not none
 }
 
@@ -104,7 +104,7 @@ pub fn Study.weight(self, levels: Levels, use: Use) -> Int {
   var product = 1
   for at, factor in @factors {
     if factor.use != use { continue }
-    product *= factor.menu(levels).weights[place_of(levels[at])]
+    product *= factor.menu(levels).weights[position_of(levels[at])]
   }
 
   product
@@ -163,7 +163,7 @@ pub fn Study.forms(self, item: Str) -> List<Text> {
 }
 
 // A line for each level of the parent. `menu` gets a combination that has that level.
-fn Study.declaration(self, start: Str, parent: Place?, menu: fn(Levels) -> Text) -> Text {
+fn Study.declaration(self, start: Str, parent: FactorNumber?, menu: fn(Levels) -> Text) -> Text {
   outer = parent else return "{start}: {menu(@combinations()[0])}\n"
   @combinations()
     .group_by(levels => copy levels[outer])

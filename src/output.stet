@@ -83,7 +83,7 @@ fn heading(plan: Plan, request: Request, found: Warnings) -> Text {
   text
 }
 
-// Each participant's place in the rotation, which an analysis may need.
+// Each participant's seat in the rotation, which an analysis may need.
 fn roster(plan: Plan, participants: Count) -> Text {
   var out = csv.Writer.for_programs(',', line_ending: :lf)
   out.write_row(["participant", "group", "item_list", "block_order"])

@@ -14,7 +14,10 @@ import ./tokens { Count, Mistake }
 // A combination of the between factors, and the items that go with it.
 pub data Group { levels: Combination, pools: List<Pool> }
 
-// What a rotation gives to one participant. `place` is a position in `Plan.places`.
+pub type GroupId = Size  // A position in `Plan.groups`.
+
+// What a rotation gives to one participant. Participants take the groups' places in turn, and a
+// group has as many places as its weight says. `place` is a position in `Plan.places`.
 pub data Seat { place: Size, item_list: Size, block_order: Size }
 
 // `levels` is what all the block's trials share, because the design is blocked by it.
@@ -22,13 +25,13 @@ pub data Block { levels: Combination, trials: List<Combination> }
 
 pub type Plan {
   pub readonly design: Design,
-  pub readonly groups: List<Group>,  // Each is listed once, so its weight adds no work.
-  pub readonly places: List<Size>,   // Each group's position, as often as its weight says.
+  pub readonly groups: List<Group>,    // Each is listed once, so its weight adds no work.
+  pub readonly places: List<GroupId>,  // The group that has each place.
   pub readonly item_lists: Size,
   pub readonly block_orders: Size,
   pub readonly rotation_size: Size,  // Everything is balanced after this many participants.
 }
-  claim every group in @places { group < @groups.size }
+  claim every id in @places { id < @groups.size }
   claim @places.size >= 1 and @item_lists >= 1 and @block_orders >= 1
   claim @rotation_size == @places.size * @item_lists * @block_orders
   claim @rotation_size <= 1_000_000
@@ -50,7 +53,7 @@ pub fn Plan.new(take design: Design) -> Plan {
   limits.check(design)
   for conditional in design.conditionals { conditional.check(design) }
 
-  (groups, places) = make_groups(design)
+  Grouping { groups, places } = make_groups(design)
   if places.is_empty() { panic("every factor has a level") }
 
   item_lists = common_multiple(groups.flat_map(group => group.pools.map(pool => pool.period())))
@@ -63,28 +66,29 @@ pub fn Plan.new(take design: Design) -> Plan {
   Plan { design, groups, places, item_lists, block_orders, rotation_size }
 }
 
-// Returns the groups and their places.
-fn make_groups(design: Design) -> (List<Group>, List<Size>) {
+data Grouping { groups: List<Group>, places: List<GroupId> }
+
+fn make_groups(design: Design) -> Grouping {
   claim if succeeds {
-    every group in result.0 { group.follows(design) }
+    every group in result.groups { group.follows(design) }
   }
 
-  claim if succeeds { has_every_group(design, result.0, result.1) }
+  claim if succeeds { has_every_group(design, result.groups, result.places) }
 
   between = design.factors_where(id => design.factors[id].role is :between)
   cells = cross(design, Cell { combination: design.blank() }, between)
   groups = cells.map(cell => Group(design, cell.combination))
-  var places = List<Size>()
-  for at, cell in cells {
-    invariant every group in places { group < groups.size }
+  var places = List<GroupId>()
+  for id, cell in cells {
+    invariant every earlier in places { earlier < groups.size }
     invariant every trial: Combination {
-      demand_in(design, groups, places, trial) == owed(design, cells[..at], trial)
+      demand_in(design, groups, places, trial) == owed(design, cells[..id], trial)
     }
 
-    places.grow_by(cell.count, at)
+    places.grow_by(cell.count, id)
   }
 
-  (groups, places)
+  Grouping { groups, places }
 }
 
 fn Group.new(design: Design, levels: Combination) -> Group {
@@ -123,7 +127,7 @@ fn uneven_blocks(design: Design, blocks: Size, others: Size) -> Mistake {
   }
 }
 
-// Participants are numbered from 1. They take the groups' places in turn.
+// Participants are numbered from 1.
 pub fn Plan.seat(self, participant: Count) -> Seat {
   claim (result.place, result.item_list, result.block_order) == @seat_at(participant - 1)
 

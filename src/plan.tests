@@ -28,7 +28,7 @@ test "a nested level appears only under its parent" {
     within word in language = fr: chat
     within color: red, blue
     """))
-  expect plan.spell(plan.places.map(group => plan.groups[group].levels)) == "en fr fr"
+  expect plan.spell(plan.places.map(id => plan.groups[id].levels)) == "en fr fr"
   expect plan.spell(plan.trials_of(1)) == "en-cat-red en-cat-blue en-dog-red en-dog-blue"
   expect plan.spell(plan.trials_of(2)) == "fr-chat-red fr-chat-blue"
 }
@@ -139,8 +139,8 @@ fn nested_factors(parents: [Int?], shares_names: Bool) -> Text {
     outer: List<Text> = if parent is some(at) { levels[at] } else { [""] }
     for under in outer {
       stem = if shares_names { "" } else { under[..] }
-      place = if parent is some(at) { " in f{at} = {under}" } else { "" }
-      text += "within f{id}{place}: {stem}a, {stem}b\n"
+      nesting = if parent is some(at) { " in f{at} = {under}" } else { "" }
+      text += "within f{id}{nesting}: {stem}a, {stem}b\n"
       own.extend(["{stem}a", "{stem}b"])
     }
 

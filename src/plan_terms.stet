@@ -19,15 +19,15 @@ spec fn has_just_between(design: Design, levels: Combination) -> Bool {
 }
 
 // Each group has as many places as the weights of its levels say.
-pub spec fn has_every_group(design: Design, groups: [Group], places: [Size]) -> Bool {
+pub spec fn has_every_group(design: Design, groups: [Group], places: [GroupId]) -> Bool {
   every trial: Combination {
     demand_in(design, groups, places, trial) == demand(design, nothing_chosen(design), trial)
   }
 }
 
 // How often the groups in these places want a trial, all together.
-spec fn demand_in(design: Design, groups: [Group], places: [Size], trial: Combination) -> Int {
-  places.sum(at => if groups.get(at) is some(group) {
+spec fn demand_in(design: Design, groups: [Group], places: [GroupId], trial: Combination) -> Int {
+  places.sum(id => if groups.get(id) is some(group) {
     demand(design, group.levels, trial)
   } else {
     0

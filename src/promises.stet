@@ -14,8 +14,8 @@ import ./plan { Block, Group, Plan, a_place_has_every_seat, belongs, times_in }
 pub spec fn is_list_for(plan: Plan, index: Int, blocks: [Block]) -> Bool {
   opaque
   (place, item_list, order) = plan.seat_at(index)
-  at = plan.places.get(place) else return false
-  group = plan.groups.get(at) else return false
+  id = plan.places.get(place) else return false
+  group = plan.groups.get(id) else return false
   group.has_order(plan.design, item_list, order, blocks)
     and every trial: Combination {
       times_in(blocks, trial) == plan.design.rounds * group.due(plan.design, item_list, trial)

@@ -20,7 +20,7 @@ pub data Rule {
   wording: Text,
 }
 
-// The next three say what a rule promises the experimenter, of any trials in any places. Nothing
+// The next three say what a rule promises the experimenter, of any trials in any positions. Nothing
 // runs them, and they mustn't call the check below, which is proved against them.
 spec fn has_levels(trial: Combination, pattern: Pattern) -> Bool {
   every (factor, level) in pattern { 0 <= factor < trial.size and trial[factor] == level }

@@ -58,9 +58,9 @@ pub fn to_csv(design: Design, participant: Count, blocks: [Block]) -> Text {
   for index, block in blocks {
     for trial in block.trials {
       number += 1
-      place: List<Text> = ["{participant}", "{index + 1}", "{number}"]
+      numbers: List<Text> = ["{participant}", "{index + 1}", "{number}"]
       cells = design.conditionals.map(column => column.cell(trial))
-      out.write_row(place + design.level_names(trial) + cells)
+      out.write_row(numbers + design.level_names(trial) + cells)
     }
   }
 

@@ -71,13 +71,13 @@ fn Stock.has_room_for_gaps(self, placed: [Card], rule: Int, least: Int) -> Bool 
     }
   }
 
-  // The largest classes can't all start in the first place.
+  // The largest classes can't all start in the first position.
   limited = counts[free + 1..]
   largest = limited.max() else return true
   largest == 0 or limited.count(count => count == largest) - 1 + span(largest, least) <= @size
 }
 
-// The fewest places from the first of these cards to the last.
+// The fewest positions from the first of these cards to the last.
 fn span(count: Int, gap: Int) -> i128 { i128(count - 1) * gap + count }
 
 // Once a ban's first kind has come, only a free card lets its second kind come again.

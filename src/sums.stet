@@ -12,23 +12,23 @@ pub proof fn sum_in_any_order(size: Int, pick: fn(Int) -> Int, term: fn(Int) -> 
   all = range_list(0, size)
   pigeonhole_in_range(all, pick, 0, size)
   prove every at in all {
-    term(pick(at)) == all.sum(place => if pick(at) == place { term(place) } else { 0 })
+    term(pick(at)) == all.sum(target => if pick(at) == target { term(target) } else { 0 })
   } by {
-    sum_of_one(size, pick(at), place => if pick(at) == place { term(place) } else { 0 })
+    sum_of_one(size, pick(at), target => if pick(at) == target { term(target) } else { 0 })
   }
 
-  prove every place in all {
-    term(place) == all.sum(at => if pick(at) == place { term(place) } else { 0 })
+  prove every target in all {
+    term(target) == all.sum(at => if pick(at) == target { term(target) } else { 0 })
   } by {
-    if all.first_where(at => pick(at) == place) is some(found) {
-      sum_of_one(size, found, at => if pick(at) == place { term(place) } else { 0 })
+    if all.first_where(at => pick(at) == target) is some(found) {
+      sum_of_one(size, found, at => if pick(at) == target { term(target) } else { 0 })
     }
   }
 
   sum_by_rows_or_columns(
     all,
     all,
-    (at, place) => if pick(at) == place { term(place) } else { 0 },
+    (at, target) => if pick(at) == target { term(target) } else { 0 },
     at => term(pick(at)),
     term,
   )

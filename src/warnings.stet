@@ -95,15 +95,15 @@ fn items_by_level(
 // True if every item list gives a condition of each weight its share of the items at these
 // positions, rounded up or down.
 //
-// `Pool.deal` lays the items around a circle of `period` places. A condition takes an arc as long
-// as its weight, which moves by one place with each item list. So it has the most of these items
+// `Pool.deal` lays the items around a circle of `period` points. A condition takes an arc as long
+// as its weight, which moves by one point with each item list. So it has the most of these items
 // when it starts at one of them, and the fewest when it starts just after one.
 fn is_always_fair(positions: [Size], weights: Set<Int>, period: Size) -> Bool {
-  places = positions.map(position => position % period).sorted()
-  two_laps = places + places.map(place => place + period)
-  weights.all(weight => places.all(place => [place, place + 1].all(start => {
+  points = positions.map(position => position % period).sorted()
+  two_laps = points + points.map(point => point + period)
+  weights.all(weight => points.all(point => [point, point + 1].all(start => {
     count = two_laps.partition_point(at => at < start + weight)
       - two_laps.partition_point(at => at < start)
-    (count * period - places.size * weight).abs() < period
+    (count * period - points.size * weight).abs() < period
   })))
 }

@@ -3,7 +3,7 @@ part of items
 
 proof fn count_along_laps(pool: Pool, row: Int, length: Int, condition: Combination) {
   require row >= 0, length >= 0, length % pool.conditions.size == 0
-  claim range_list(0, length).count(place => pool.condition_of(row, place) == condition)
+  claim range_list(0, length).count(column => pool.condition_of(row, column) == condition)
     == length / pool.conditions.size * pool.conditions.count_of(condition)
 
   size = pool.conditions.size

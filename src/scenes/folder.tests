@@ -54,7 +54,7 @@ test "asking for more participants changes no earlier list" (
   })
 }
 
-test "build writes the balance table and each participant's place" with scenarios {
+test "build writes the balance table and each participant's seat" with scenarios {
   with_design("between g: p, q\nwithin w: a, b\nwithin c: x, y\nrotate w over c\nrepeat 3", () => {
     _ = run_command("build s/d --seed 7 --out o")
     expect saved("o/participants.csv")
@@ -99,10 +99,10 @@ test "participants.csv tells item lists from block orders" with scenarios {
     "within w: a, b, c\nwithin n: 1, 2, 3\nrotate w over n\nwithin t: x, y\nblocks by t",
     () => {
       _ = run_command("build s/d --seed 1 --out o")
-      places = saved("o/participants.csv")
-      expect places.lines()[1..] == ["1,,1,1", "2,,2,2", "3,,3,1", "4,,1,2", "5,,2,1", "6,,3,2"]
-      for place in places.lines()[1..] {
-        [number, _, item_list, order] = place.split(',').list() else panic("a row has four cells")
+      seats = saved("o/participants.csv")
+      expect seats.lines()[1..] == ["1,,1,1", "2,,2,2", "3,,3,1", "4,,1,2", "5,,2,1", "6,,3,2"]
+      for seat in seats.lines()[1..] {
+        [number, _, item_list, order] = seat.split(',').list() else panic("a row has four cells")
         list = saved("o/participant-00{number}.csv")
         expect list.contains(",a,{item_list},")
         expect list.lines()[1].ends_with(if order == "1" { "x" } else { "y" })

@@ -90,7 +90,7 @@ test "if two blocks can't keep a rule between them, nobody gets a list" with sce
 }
 
 test "if a block can't follow on, nobody gets a list" with scenarios {
-  (others, rule, place) = each(
+  (others, rule, stuck_at) = each(
     (
       "within task: read\nwithin word: cat, dog\nrounds 3\n",
       "at most 5 in a row with task = read across blocks",
@@ -105,7 +105,7 @@ test "if a block can't follow on, nobody gets a list" with scenarios {
   with_design(others + rule, () => {
     expect run_command("build s/d --seed 1 --out o") == refused(
       1,
-      "{place}: no legal order was found in 20,000,000 steps that follows on from the earlier "
+      "{stuck_at}: no legal order was found in 20,000,000 steps that follows on from the earlier "
         + "blocks under the rule on line {others.count("\n") + 1}, '{rule}', though there may be "
         + "one. Try a higher --max-steps, or change the rules. Nothing was written.",
     )
