@@ -82,10 +82,10 @@ fn Balance.add_conditions(edit self, design: Design, blocks: [Block]) {
 }
 
 fn Balance.add_uneven(edit self, design: Design, rotation: Rotation, blocks: [Block]) {
-  naming = design.set_factors(rotation)
+  set_factors = design.set_factors(rotation)
   var sets = Set<Combination>()
   for id, edit shares in @uneven {
-    factors = copy naming + [id]
+    factors = copy set_factors + [id]
     var counts = Map<(Combination, Combination), Int>()
     for block in blocks {
       for trial in block.trials {
@@ -94,7 +94,7 @@ fn Balance.add_uneven(edit self, design: Design, rotation: Rotation, blocks: [Bl
     }
 
     for (row, condition), count in counts {
-      _ = sets.add(only(row, naming))
+      _ = sets.add(only(row, set_factors))
       add_participant(edit shares.get_or_insert(row, Map()), condition, count)
     }
   }
@@ -138,15 +138,15 @@ fn Balance.condition_table(self, design: Design) -> Text {
 fn Balance.share_table(
   self,
   design: Design,
-  naming: [FactorId],
+  set_factors: [FactorId],
   id: FactorId,
   shares: Shares,
   conditions: [Combination],
   headings: [Text],
 ) -> Text {
-  lay_out(design, (naming + [id]).sorted(), headings, shares.keys(), levels => {
+  lay_out(design, (set_factors + [id]).sorted(), headings, shares.keys(), levels => {
     row = shares.get(levels) else panic("a row is one of the keys")
-    holders = @sets.get(only(levels, naming)) else panic("a row's set was counted with it")
+    holders = @sets.get(only(levels, set_factors)) else panic("a row's set was counted with it")
     conditions.map(condition => {
       tally = row.get(condition) else return "0"
       spread = if tally.participants < holders { widen(tally.each_has, 0) } else { tally.each_has }

@@ -90,7 +90,7 @@ pub fn Design.is_item(self, id: FactorId) -> Bool {
 }
 
 // The factors whose levels name a set of rotated items: those that the items or their conditions
-// are nested in.
+// are nested in. Several groups may have one set, and each of them rotates it as an `items.Pool`.
 pub fn Design.set_factors(self, rotation: Rotation) -> List<FactorId> {
   rotated = rotation.over + [rotation.item]
   @with_ancestors(rotated).filter(id => not rotated.has(id))

@@ -7,8 +7,12 @@ import ./design { Choice, Combination, Design, FactorId, LevelId, Rotation }
 import ./latin
 import ./tokens { Mistake }
 
-// The items that share all the levels that they're nested in. Each pool is rotated by itself, so
-// that the conditions are also crossed with those levels.
+// One group's items that share all the levels that they're nested in. Each pool is rotated by
+// itself, so that the conditions are also crossed with those levels.
+//
+// The user is told of sets and not pools. A pool is one group's copy of a set, so groups that
+// differ only in factors outside `Design.set_factors` have the same sets, but each has pools of its
+// own.
 pub type Pool {
   pub readonly outer: Cell,
   pub readonly factor: FactorId,  // The one whose levels are the items.

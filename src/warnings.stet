@@ -32,7 +32,8 @@ pub fn Warnings.lines(self, design: Design) -> List<Text> {
   lines
 }
 
-// Levels are numbered in the order that they're first written.
+// A participant's sets are their group's pools. Levels are numbered in the order that they're first
+// written.
 fn repeated_items(plan: Plan) -> List<LevelId> {
   var repeated = Set<LevelId>()
   for group in plan.groups {
@@ -54,11 +55,12 @@ fn uneven_factors(plan: Plan, rotation: Rotation) -> List<FactorId> {
   nested = design.factors_where(id => design.is_nested_in(id, rotation.item))
   if nested.is_empty() { return [] }
 
-  naming = design.set_factors(rotation)
-  var seen = Set<Combination>(), uneven = Set<FactorId>()
+  // The pools of one set are all dealt alike, so only the first is judged.
+  set_factors = design.set_factors(rotation)
+  var judged_sets = Set<Combination>(), uneven = Set<FactorId>()
   for group in plan.groups {
     for pool in group.pools {
-      if not seen.add(only(pool.outer.combination, naming)) { continue }
+      if not judged_sets.add(only(pool.outer.combination, set_factors)) { continue }
 
       weights =
         Set.of(pool.conditions.group_by(condition => copy condition).map((_, own) => own.size))
