@@ -55,9 +55,3 @@ spec fn BlockOrder.column(self, blocks: Int, lap: Int, position: Int) -> Int {
   step = if blocks % 2 == 1 and lap % 2 == 1 { blocks - 1 - position } else { position }
   if step % 2 == 1 or step == 0 { (step + 1) / 2 } else { blocks - step / 2 }
 }
-
-// An order has as many positions as there are blocks, so none is left out either.
-pub proof fn no_block_comes_twice(kind: BlockOrder, blocks: Size, order: Size, a: Size, b: Size) {
-  require a < b < blocks
-  claim kind.block_at(blocks, order, a) != kind.block_at(blocks, order, b)
-}

@@ -10,9 +10,8 @@ import ./tokens { Mistake }
 // One group's items that share all the levels that they're nested in. Each pool is rotated by
 // itself, so that the conditions are also crossed with those levels.
 //
-// The user is told of sets and not pools. A pool is one group's copy of a set, so groups that
-// differ only in factors outside `Design.set_factors` have the same sets, but each has pools of its
-// own.
+// The user is told of sets and not pools. A pool is one group's copy of a set. Groups that differ
+// only in factors outside `Design.set_factors` share their sets, but each has pools of its own.
 pub type Pool {
   pub readonly outer: Cell,
   pub readonly factor: FactorId,  // The one whose levels are the items.

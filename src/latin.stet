@@ -1,4 +1,5 @@
-// Latin squares, which rotate items through conditions.
+// The cyclic Latin square. It moves items through their conditions, blocks through their positions,
+// and each item list through the block orders as the seats of a rotation go by.
 
 // The cyclic square of this size, which repeats without end in both directions.
 pub fn cyclic(row: Size, column: Size, size: Size) -> Size {

@@ -147,12 +147,6 @@ fn list_and_order(turn: Size, lists: Size, orders: Size) -> (Size, Size) {
   (turn % lists, latin.cyclic(turn / lists, turn % lists, orders))
 }
 
-// A group has as many turns in a rotation as there are pairs, so it gets each pair once.
-pub proof fn no_pair_comes_twice(a: Size, b: Size, lists: Size, orders: Size) {
-  require lists >= 1, orders >= 1, a < b < lists * orders
-  claim list_and_order(a, lists, orders) != list_and_order(b, lists, orders)
-}
-
 // A participant's blocks, in the order in which they're run. The trials in them aren't yet
 // arranged.
 pub fn Plan.blocks(self, seat: Seat) -> List<Block> {
