@@ -1,30 +1,22 @@
 # trials
 
-Expands the design of an experiment into a balanced, seeded trial list for each participant. It
-crosses and nests factors, rotates items and block orders across participants, and arranges each
-block under rules such as "no three alike in a row". It never relaxes a rule.
+`trials` is a command that turns the design of an experiment into a balanced list of trials for each
+participant. You write down your factors, and any rules such as "no three alike in a row". It crosses
+and nests the factors, rotates items and block orders across participants, and shuffles each block
+from a seed. If it finds no order that keeps your rules, it says so, and never relaxes one.
 
-Build it with `stet release -o out/trials`, and then:
+It's proved that a list has each trial as often as the design demands, and that items and the
+positions of blocks are balanced across participants. Every list is checked against the order rules
+before it's saved. Reading your design and writing the files are only tested.
+[How sure it is](#how-sure-it-is) has the details and the conditions.
 
-    out/trials check examples/stroop.design
-    out/trials build examples/stroop.design --seed 2027 --out lists
+## Your first lists
 
-`check` says how many participants make a full rotation, and how many blocks and trials each gets,
-and then gives any warnings. It doesn't search for orders. `build` writes one full rotation, or
-`--participants N`, to a new or empty folder:
+Run these commands from the project's folder. The first builds the program:
 
-| File | What it holds |
-|-|-|
-| participant-001.csv and so on | A row for each trial: participant, block, trial, every factor, and then any `when` columns |
-| balance.txt | The seed, any warnings, and counts taken from the lists: conditions, items by condition, uneven factors, blocks by position |
-| participants.csv | Each participant's group, item list and block order |
-| design.txt | A copy of the design |
-| words.csv, or any other table | An exact copy of each table that the design names |
+    stet release -o out/trials
 
-To add people later, build again with the same seed and a higher `--participants`. The earlier lists
-come out the same. The saved folder is all that you need for that, since design.txt is a design.
-
-## Writing a design
+The file examples/stroop.design describes a study in which people name the ink colors of words:
 
     between instruction: speed, accuracy
 
@@ -41,36 +33,68 @@ come out the same. The saved folder is all that you need for that, since design.
     at least 2 between trials with same word
     never color = red then color = green
 
-A line that ends in a comma or a colon goes on to the next. Quote a name that starts with `#`, or has
-a space or one of `: , = *` in it. An empty level is written `""`. Factors are crossed unless
-they're nested or rotated.
+`check` tells you how large the study is, and then gives any warnings. It doesn't search for orders.
 
-**A comma in a number is refused.** In a typed list of levels, that's a comma with a digit right before
-it, and three digits but no fourth right after it, as in `valid*1,000` or `$1,250.50`. Drop the comma,
-quote the level or put a space after the comma. Quoted names, comments and tables aren't affected.
-The rule can't tell what you meant. `1,2,3`, `500,1000` and even `0,5` are split at each comma, while
-`100,200,300` is refused, even in a folder that an earlier version saved. Add the spaces, and you get
-the same lists as before.
+    $ out/trials check examples/stroop.design
+    Full rotation: 12 participants (2 groups x 3 item lists x 2 block orders)
+    Blocks for each participant: 2
+    Trials for each participant: 24
+
+A *full rotation* has every group with every item list in every block order, so this study is
+balanced after every 12 people. Here a *group* is one of the instructions, and an *item list* is one
+way of giving the words their colors.
+
+`build` writes one full rotation, or `--participants N`, to a new or empty folder:
+
+    $ out/trials build examples/stroop.design --seed 2027 --out lists
+    Wrote 12 trial lists.
+
+    $ head -5 lists/participant-001.csv
+    participant,block,trial,instruction,list,word,color,delay
+    1,1,1,speed,animals,sheep,red,short
+    1,1,2,speed,animals,polar bear,blue,long
+    1,1,3,speed,animals,cat,red,long
+    1,1,4,speed,animals,sheep,red,long
+
+The folder holds these files:
+
+| File | What it holds |
+|-|-|
+| participant-001.csv and so on | A row for each trial: participant, block, trial, every factor, and then any `when` columns |
+| balance.txt | The seed, any warnings, and counts taken from the lists: conditions, items by condition, uneven factors, blocks by position |
+| participants.csv | Each participant's group, item list and block order |
+| design.txt | A copy of the design |
+| words.csv, or any other table | An exact copy of each table that the design names |
+
+To add people later, build again with the same seed and a higher `--participants`. The earlier lists
+come out the same. The saved folder is all that you need for that, since design.txt is a design.
+
+The exit code is 1 if no legal order was found, 2 for a mistake in the design, a table or the
+command, and 3 if the folder couldn't be written.
+
+## Writing a design
+
+A design is a text file that's made of the lines below. Its factors are crossed unless they're nested
+or rotated.
 
 | Line | Meaning |
 |-|-|
 | `within color: red, green` | Every participant gets every level. |
 | `between hand: left, right` | Each participant gets one level. A combination of these is a group. |
-| `within cue: valid*3, invalid` | A weight. Each combination with `valid` comes three times as often. On a between factor, it triples the participants. |
-| `within word in list = tools: saw, axe` | Nesting. Give one line for each level of `list`, after that level's own line. Between factors can be nested in each other too. |
-| `within word from words.csv` | Items from a table, with a nested factor for each other column. See below. |
+| `within cue: valid*3, invalid` | This is a weight, so each combination with `valid` comes three times as often. On a between factor, it triples the participants. |
+| `within word in list = tools: saw, axe` | The words are nested in `list`. Give one line for each level of `list`, after that level's own line. Between factors can be nested in each other too. |
+| `within word from words.csv` | The items come from a table, with a nested factor for each other column. See below. |
 | `rotate word over color, delay` | A participant gets each word in just one condition of color and delay, and the next item list moves it on by one. Each list of words needs a multiple of the number of conditions, counting their weights. |
 | `repeat 2` | Each trial comes twice in its block. |
-| `blocks by list, delay` | A block for each combination of these. Without this there's one block. |
-| `block order balanced` | The default, a Williams square: each block comes in each position, and right after each other block, equally often. `latin` balances just the positions, and `fixed` keeps the written order. |
+| `blocks by list, delay` | There's a block for each combination of these. Without this there's one block. |
+| `block order balanced` | This is the default, a Williams square: each block comes in each position, and right after each other block, equally often. `latin` balances just the positions, and `fixed` keeps the written order. |
 | `rounds 3` | Go through all the blocks three times, arranging their trials anew. |
-| `at most 2 in a row with same color` | No three of one color in a row. `with cue = valid` limits just those trials. |
+| `at most 2 in a row with same color` | No three of one color come in a row. `with cue = valid` limits just those trials. |
 | `at least 4 between trials with same word` | Four other trials come before a word returns. `with cue = invalid` spaces out just those. |
 | `never color = red then color = green` | Green never comes right after red. |
 
 In a rule, `and` joins factors, as in `same color and word` or `color = red and delay = long`.
-**A rule starts afresh in each block, unless it ends in `across blocks`.** A full rotation has every
-group with every item list in every block order.
+**A rule starts afresh in each block, unless it ends in `across blocks`.**
 
 **Weights aren't cut to their lowest terms.** `between hand: left*50, right*50` makes the first 50
 people `left`, and a rotation 50 times as long as `left, right` does. Likewise, rotating over
@@ -78,6 +102,18 @@ people `left`, and a rotation 50 times as long as `left, right` does. Likewise, 
 
 Blocking by a rotated condition and by something nested in the items can give some of a group's
 participants more blocks than others. No order balances that, so it needs `block order fixed`.
+
+### Names and commas
+
+A line that ends in a comma or a colon goes on to the next. Quote a name that starts with `#`, or has
+a space or one of `: , = *` in it. An empty level is written `""`.
+
+**A comma in a number is refused.** In a typed list of levels, that's a comma with a digit right before
+it, and three digits but no fourth right after it, as in `valid*1,000` or `$1,250.50`. Drop the comma,
+quote the level or put a space after the comma. Quoted names, comments and tables aren't affected.
+The rule can't tell what you meant. `1,2,3`, `500,1000` and even `0,5` are split at each comma, while
+`100,200,300` is refused, even in a folder that an earlier version saved. Add the spaces, and you get
+the same lists as before.
 
 ## Rules across blocks
 
@@ -100,6 +136,8 @@ On any other line the ending is a mistake. A factor or a level may still be name
 `blocks`. The ending changes nothing that `check` prints.
 
 ## Items from a spreadsheet
+
+A design can take its items from a table. This one reads words.csv, which is shown below it:
 
     within relation: related, unrelated
     within word from words.csv
@@ -209,16 +247,14 @@ none even by itself, or if counting shows that it and the previous block can't k
 a gap of 120 among 120 words. Otherwise it says that there may be one, and names the rule that stood
 in the way if it can tell.
 
-The exit code is 1 for no order, 2 for a mistake in the design, a table or the command, and 3 if the
-folder couldn't be written.
-
 ## How sure it is
 
 The proofs start from the design as it was read, and end at a participant's list before it's written
 as CSV. They're about the lists that get made, so they don't show that a design is accepted, or that
 the program never stops with an error. src/promises.stet has the main claims.
 
-Proved:
+### Proved
+
 - A list has each trial exactly as often as its weights, `repeat` and `rounds` multiply out to, and
   none that the nesting or the participant's group rules out. If items are rotated, each is in just
   one condition. A word that's written in two sets counts as two items. These are counts over the
@@ -241,43 +277,48 @@ Proved:
 - The program changes no file except by the library calls that save a new folder. Its own code reads
   files in just two functions, one for the design and one for its tables.
 
-Checked on every build: each finished block is tested against every order rule, and each whole list
+### Checked on every build
+
+Each finished block is tested against every order rule, and each whole list
 against the rules that end in `across blocks`. If a rule were broken, the build would stop with no
 lists. That check is separate from the search, and is proved to pass just the orders that keep the
 rules.
 
-Only tested:
-- Reading the design, including its order rules and their `across blocks` endings, and which designs
-  are refused, such as those whose items differ in their number of trials. Generated designs are
-  compared with a separate model. They have three factors of up to three levels, items and a factor
-  nested in those, and up to three order rules.
-- Reading a table, and its mistakes. Generated tables give the same lists, warnings and balance as
-  typing them out, and each trial's cells are compared with its item's row.
-- That a comma in a number and a repeated row of headings are refused, and that a wrapped `when`
-  heading or an odd space beside a cell's quotes reads as a plain space does. Each has generated cases.
-- That weights on between factors don't slow `check` or `build`. Generated designs are run with the
-  largest weight that the limit allows.
-- That `when` columns are refused only for a trial that a full rotation really has.
-- That a table is read only from the design's folder. package.stet has to let the program read any
-  file, since it has no way to name that folder.
-- That the saved folder has an exact copy of each table, and gives the same lists again.
-- The limit on trials, that a design within the limits is allowed, and that one over them is refused
+### Only tested
+
+A slip in one of these five jobs could give you wrong lists while every proof still held:
+
+- **Reading your design is only tested.** That includes its order rules and their `across blocks`
+  endings, and which designs are refused, as for a comma in a number or for items that differ in their
+  number of trials. Generated designs are compared with a separate model. They're small, with three
+  factors of up to three levels, items and a factor nested in those, and up to three order rules.
+- **Reading a table is only tested.** That includes its mistakes, repeated and wrapped headings, and
+  odd spaces beside quotes. Generated tables give the same lists, warnings and balance as typing them
+  out, and each trial's cells are compared with its item's row.
+- **Some of the balance is only tested.** Tests show that items are rotated in one set for each
+  combination of the levels that they're nested in, that a round has just one block for each
+  combination, and that a fixed order is the written one. They also show that in a balanced order each
+  block comes right after each other equally often, among those of a group who have the same blocks.
+- **The mixing of trials is only tested.** Orders are close to uniform in the tested cases, but that
+  isn't guaranteed.
+- **What's printed and written is only tested,** and so is that every participant's list is written.
+  The sizes, the warnings and the tables of balance.txt are compared with a recount of the lists of
+  generated designs.
+
+The search's verdicts are tested too, against a separate judge that tries every order of a small
+block, or of up to three short ones. In those tests it finds a list whenever there is one, and says
+that none exists, or blames a rule or two blocks, only when that's so. With longer blocks it can miss
+a list, and then says that there may be one.
+
+Tests also cover the program's other promises:
+
+- The folder appears whole or not at all, even after a crash, and is never overwritten. It has an
+  exact copy of each table, and gives the same lists again.
+- A higher `--max-steps` changes no list. Five designs' lists are pinned against later changes, and so
+  is the example at the top of this page.
+- The limit on trials is kept, a design within both limits is allowed, and one over either is refused
   before it fills the memory. Generated designs are scaled to just within each limit and just past it.
-- That the warnings come exactly when a full rotation's lists call for them. They're compared with a
-  recount of the lists of generated designs, and so are the uneven factors' tables.
-- That items are rotated in one set for each combination of the levels that they're nested in, and
-  that a round has just one block for each combination. The same model checks these.
-- That a fixed block order is the one that was written.
-- That in a balanced order each block comes right after each other equally often, among those of a
-  group's participants who have the same blocks.
-- That the search finds orders, and says that none exists or blames one rule only when that's so.
-  It's compared with trying every order of small blocks, by a judge that shares no code with it.
-- That the search finds a list under rules across blocks, and says that two blocks can't keep a rule
-  only when that's so. It's compared with trying every order of up to three short blocks. With longer
-  blocks it can miss a list that exists, and then says that there may be one.
-- That orders are well mixed. They're close to uniform in the tested cases, but that isn't guaranteed.
-- That every participant's list is written, and what `check`, the CSV files and the balance table
-  say. The sizes and the table are compared with a recount of the lists of generated designs.
-- That a higher `--max-steps` changes no list. Tests pin five designs' lists against later
-  changes.
-- That the folder appears whole or not at all, even after a crash, and is never overwritten.
+- Weights on between factors don't slow `check` or `build`, even at the largest that's allowed.
+- `when` columns are refused only for a trial that a full rotation really has.
+- A table is read only from the design's folder. package.stet has to let the program read any file,
+  since it has no way to name that folder.
